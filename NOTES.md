@@ -1,0 +1,22 @@
+# Notes
+
+## Open questions
+- **What did the school's module and files look like?** The brief doesn't say, so the pen's
+  commands and both file formats were made up here. Saved work holds only the moves, and its old
+  mark is worked out again by the old checker.
+- **Should a runaway program get a mark?** The old tracer stops after 100,000 moves, or when the
+  pen is over 1,000,000,000 squares from its start, so that one `repeat` can't hang the whole run.
+  Such work is "not marked", even if all that it did was retrace a correct drawing.
+- **What is a turn?** Here it's a quarter, half or three-quarter turn, since no other maps the grid
+  onto itself. Unless shifts are allowed too, it's about the pen's starting point. A mirror image
+  or a different size never counts as the same drawing.
+
+## Rules that must always hold
+1. The order of my strokes, their direction and going over a line again never change my mark.
+2. If the old checker accepted my drawing as an exact match, it still passes.
+3. If my drawing fails, I'm shown at least one missing or extra piece.
+4. I pass if I drew the model answer, shifted or turned as the exercise permits, and only then.
+5. The pieces are true: adding the missing ones and rubbing out the extra ones gives a drawing
+   that passes.
+6. No saved work silently drops out of the comparison, and one child's broken program doesn't stop
+   the others from being marked.
