@@ -1,0 +1,1 @@
+# files: legacy/pen_checker.py
