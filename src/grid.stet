@@ -10,3 +10,60 @@ pub data Point { x: Coordinate, y: Coordinate }
 // One move with the pen down. It's level, upright or diagonal, and may have no length.
 pub data Stroke { from: Point, to: Point }
   where from.x == to.x or from.y == to.y or (to.x - from.x).abs() == (to.y - from.y).abs()
+
+// The four ways that a grid line can lie. A line is named by its axis and its offset, and a point
+// on it by its position.
+pub type Axis = level | upright | rising | falling
+
+pub table Axis.offset(self, x: Int, y: Int) -> Int {
+  :level   | _ | _ => y
+  :upright | _ | _ => x
+  :rising  | _ | _ => y - x
+  :falling | _ | _ => y + x
+}
+
+pub fn Axis.position(self, x: Int, y: Int) -> Int {
+  if self is :upright { y } else { x }
+}
+
+pub fn Stroke.axis(self) -> Axis {
+  if @from.y == @to.y { return :level }
+  if @from.x == @to.x { return :upright }
+  if @to.x - @from.x == @to.y - @from.y { :rising } else { :falling }
+}
+
+// The rest says what a drawing is, for claims: the set of edges that its strokes go along. It
+// shares no arithmetic with the code above.
+
+pub spec data Spot { x: Int, y: Int }
+
+// One step between neighboring points, which is a square's side or diagonal. It goes from position
+// `at` on its line to the next.
+pub spec data Edge { axis: Axis, offset: Int, at: Int }
+
+pub spec fn Edge.spot(self, position: Int) -> Spot {
+  match @axis {
+    :level => Spot { x: position, y: @offset }
+    :upright => Spot { x: @offset, y: position }
+    :rising => Spot { x: position, y: @offset + position }
+    :falling => Spot { x: position, y: @offset - position }
+  }
+}
+
+pub spec fn Point.spot(self) -> Spot { Spot { x: @x, y: @y } }
+
+// Whether a stroke from `a` to `b` passes through the spot.
+pub spec fn is_between(spot: Spot, a: Spot, b: Spot) -> Bool {
+  (a.x <= spot.x <= b.x or b.x <= spot.x <= a.x)
+    and (a.y <= spot.y <= b.y or b.y <= spot.y <= a.y)
+    and (if b.x - a.x == b.y - a.y { spot.x - a.x == spot.y - a.y })
+    and (if b.x - a.x == a.y - b.y { spot.x - a.x == a.y - spot.y })
+}
+
+pub spec fn Edge.lies_between(self, a: Spot, b: Spot) -> Bool {
+  is_between(@spot(@at), a, b) and is_between(@spot(@at + 1), a, b)
+}
+
+pub spec fn draws(strokes: [Stroke], edge: Edge) -> Bool {
+  any stroke in strokes { edge.lies_between(stroke.from.spot(), stroke.to.spot()) }
+}

@@ -1,0 +1,39 @@
+// Small generated drawings, and a slow and obvious model of what they leave on the page.
+import ./grid { Point, Stroke }
+
+// The grid is tiny, so that strokes often overlap, meet and cross.
+pub type Small = Int where -3 <= it <= 3
+pub type Unit = Int where -1 <= it <= 1
+pub type Steps = Int where 0 <= it <= 4
+pub data Scribble { x: Small, y: Small, dx: Unit, dy: Unit, steps: Steps }
+
+pub fn stroke(x1: Int, y1: Int, x2: Int, y2: Int) -> Stroke {
+  Stroke { from: Point { x: x1, y: y1 }, to: Point { x: x2, y: y2 } }
+}
+
+pub fn strokes_of(scribbles: [Scribble]) -> List<Stroke> {
+  scribbles.map(s => stroke(s.x, s.y, s.x + s.dx * s.steps, s.y + s.dy * s.steps))
+}
+
+// A step between neighboring points, with the lesser point first.
+pub data Step { x1: Int, y1: Int, x2: Int, y2: Int }
+
+pub fn step(x1: Int, y1: Int, x2: Int, y2: Int) -> Step {
+  if (x1, y1) < (x2, y2) {
+    Step { x1, y1, x2, y2 }
+  } else {
+    Step { x1: x2, y1: y2, x2: x1, y2: y1 }
+  }
+}
+
+pub fn walk(x1: Int, y1: Int, x2: Int, y2: Int) -> List<Step> {
+  dx = (x2 - x1).sign()
+  dy = (y2 - y1).sign()
+  List.filled_by(max((x2 - x1).abs(), (y2 - y1).abs()), i => {
+    step(x1 + i * dx, y1 + i * dy, x1 + (i + 1) * dx, y1 + (i + 1) * dy)
+  })
+}
+
+pub fn steps_of(strokes: [Stroke]) -> Set<Step> {
+  Set.of(strokes.flat_map(s => walk(s.from.x, s.from.y, s.to.x, s.to.y)))
+}
