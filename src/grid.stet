@@ -26,6 +26,18 @@ pub fn Axis.position(self, x: Int, y: Int) -> Int {
   if self is :upright { y } else { x }
 }
 
+// Returns the x and y of a position on a line.
+pub fn Axis.point(self, offset: Int, position: Int) -> (Int, Int) {
+  claim @offset(result.0, result.1) == offset and @position(result.0, result.1) == position
+
+  match self {
+    :level => (position, offset)
+    :upright => (offset, position)
+    :rising => (position, offset + position)
+    :falling => (position, offset - position)
+  }
+}
+
 pub fn Stroke.axis(self) -> Axis {
   if @from.y == @to.y { return :level }
   if @from.x == @to.x { return :upright }

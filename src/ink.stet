@@ -4,6 +4,11 @@ import ./grid { Axis, Edge, Stroke, draws }
 // An unbroken stretch of one grid line, between two positions on it.
 pub data Run { axis: Axis, offset: Int, from: Int, to: Int } where from < to
 
+// Returns the points at a run's two ends. A shifted run may end beyond the pen's own reach.
+pub fn Run.ends(self) -> ((Int, Int), (Int, Int)) {
+  (@axis.point(@offset, @from), @axis.point(@offset, @to))
+}
+
 // The runs are in order, and no two on a line touch. So a drawing has only one Ink, and `==`
 // compares drawings.
 pub type Ink { pub readonly runs: List<Run> }
@@ -88,4 +93,84 @@ fn merged(sorted: [Run]) -> List<Run> {
 
   done.push(open)
   done
+}
+
+// Returns the stretches of this ink that the other lacks.
+pub fn Ink.without(self, other: Ink) -> List<Run> {
+  claim every edge: Edge {
+    covers(result, edge) == (covers(@runs, edge) and not covers(other.runs, edge))
+  }
+
+  var pieces = List<Run>()
+  for at, run in @runs {
+    invariant every edge: Edge {
+      covers(pieces, edge) == (covers(@runs[..at], edge) and not covers(other.runs, edge))
+    }
+
+    pieces.append(other.gaps_along(run))
+  }
+
+  pieces
+}
+
+fn Ink.gaps_along(self, run: Run) -> List<Run> {
+  claim every edge: Edge {
+    covers(result, edge) == (run.covers(edge) and not covers(@runs, edge))
+  }
+
+  first = @runs.partition_point(each => each.is_clear_before(run))
+  var gaps = List<Run>(), from = run.from
+  for at in first..@runs.size {
+    invariant from >= run.from
+    invariant every earlier in @runs[..at] {
+      if earlier.shares_line(run) { earlier.to <= from }
+    }
+
+    invariant every edge: Edge {
+      covers(gaps, edge) == (run.covers(edge) and edge.at < from and not covers(@runs, edge))
+    }
+
+    inked = @runs[at]
+    if run.is_clear_before(inked) { break }
+    if from < inked.from { gaps.push(Run { ..run, from, to: inked.from }) }
+    from = inked.to
+  }
+
+  if from < run.to { gaps.push(Run { ..run, from }) }
+  gaps
+}
+
+pub proof fn same_edges_make_same_ink(a: Ink, b: Ink) {
+  require every edge: Edge { covers(a.runs, edge) == covers(b.runs, edge) }
+  claim a == b
+
+  prove every run in a.runs { b.runs.has(run) } by { has_same_run(a, b, run) }
+  prove every run in b.runs { a.runs.has(run) } by { has_same_run(b, a, run) }
+
+  same_members_sorted(a.runs, b.runs, (x, y) => x.is_clear_before(y))
+}
+
+pub spec fn Run.edge(self, at: Int) -> Edge { Edge { axis: @axis, offset: @offset, at } }
+
+// The run of b that covers this run's first edge can't start or end anywhere else, since each ink
+// is blank just beyond the ends of its runs.
+proof fn has_same_run(a: Ink, b: Ink, run: Run) {
+  require every edge: Edge { covers(a.runs, edge) == covers(b.runs, edge) }
+  require a.runs.has(run)
+  claim b.runs.has(run)
+
+  is_blank_beyond(a, run)
+  prove covers(a.runs, run.edge(run.from))
+  prove every other in b.runs {
+    if other.covers(run.edge(run.from)) { other == run }
+  } by {
+    is_blank_beyond(b, other)
+    prove not other.covers(run.edge(run.from - 1)) and not other.covers(run.edge(run.to))
+    prove not run.covers(other.edge(other.to))
+  }
+}
+
+proof fn is_blank_beyond(ink: Ink, run: Run) {
+  require ink.runs.has(run)
+  claim not covers(ink.runs, run.edge(run.from - 1)) and not covers(ink.runs, run.edge(run.to))
 }

@@ -1,4 +1,4 @@
-import ./sketches { Scribble, steps_of, stroke, strokes_of }
+import ./sketches { Scribble, steps_along, steps_of, stroke, strokes_of }
 
 test "strokes that overlap or meet become one run" {
   ink = Ink.of([stroke(5, 1, 3, 1), stroke(0, 1, 2, 1), stroke(1, 1, 3, 1), stroke(4, 1, 5, 1)])
@@ -22,4 +22,20 @@ test "drawing a step at a time leaves the same ink" (scribbles: List<Scribble>) 
   strokes = strokes_of(scribbles)
   steps = steps_of(strokes).map(step => stroke(step.x2, step.y2, step.x1, step.y1))
   expect Ink.of(steps.reversed()) == Ink.of(strokes)
+}
+
+test "a dashed line lacks just its gaps" {
+  solid = Ink.of([stroke(0, 0, 0, 9)])
+  dashed = Ink.of([stroke(0, -2, 0, 2), stroke(0, 4, 0, 5), stroke(1, 0, 1, 9)])
+  expect solid.without(dashed).map(run => run.ends()) == [((0, 2), (0, 4)), ((0, 5), (0, 9))]
+  expect dashed.without(solid).map(run => run.ends()) == [((0, -2), (0, 0)), ((1, 0), (1, 9))]
+}
+
+test "what's lacking matches the model, in as few pieces as can be" (
+  a: List<Scribble>,
+  b: List<Scribble>,
+) {
+  pieces = Ink.of(strokes_of(a)).without(Ink.of(strokes_of(b)))
+  expect steps_along(pieces) == steps_of(strokes_of(a)).difference(steps_of(strokes_of(b)))
+  expect merged(pieces) == pieces
 }

@@ -1,5 +1,6 @@
 // Small generated drawings, and a slow and obvious model of what they leave on the page.
 import ./grid { Point, Stroke }
+import ./ink { Run }
 
 // The grid is tiny, so that strokes often overlap, meet and cross.
 pub type Small = Int where -3 <= it <= 3
@@ -36,4 +37,11 @@ pub fn walk(x1: Int, y1: Int, x2: Int, y2: Int) -> List<Step> {
 
 pub fn steps_of(strokes: [Stroke]) -> Set<Step> {
   Set.of(strokes.flat_map(s => walk(s.from.x, s.from.y, s.to.x, s.to.y)))
+}
+
+pub fn steps_along(runs: [Run]) -> Set<Step> {
+  Set.of(runs.flat_map(run => {
+    ((x1, y1), (x2, y2)) = run.ends()
+    walk(x1, y1, x2, y2)
+  }))
 }
