@@ -11,6 +11,8 @@ pub data Point { x: Coordinate, y: Coordinate }
 pub data Stroke { from: Point, to: Point }
   where from.x == to.x or from.y == to.y or (to.x - from.x).abs() == (to.y - from.y).abs()
 
+pub data Shift { right: Int = 0, up: Int = 0 }
+
 // The four ways that a grid line can lie. A line is named by its axis and its offset, and a point
 // on it by its position.
 pub type Axis = level | upright | rising | falling
@@ -78,4 +80,14 @@ pub spec fn Edge.lies_between(self, a: Spot, b: Spot) -> Bool {
 
 pub spec fn draws(strokes: [Stroke], edge: Edge) -> Bool {
   any stroke in strokes { edge.lies_between(stroke.from.spot(), stroke.to.spot()) }
+}
+
+// The edge that the shift brings to this one.
+pub spec fn Edge.before(self, shift: Shift) -> Edge {
+  match @axis {
+    :level => Edge { ..self, offset: @offset - shift.up, at: @at - shift.right }
+    :upright => Edge { ..self, offset: @offset - shift.right, at: @at - shift.up }
+    :rising => Edge { ..self, offset: @offset - shift.up + shift.right, at: @at - shift.right }
+    :falling => Edge { ..self, offset: @offset - shift.up - shift.right, at: @at - shift.right }
+  }
 }

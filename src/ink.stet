@@ -1,5 +1,7 @@
 // What a pen leaves on the page, with no trace of how it got there.
-import ./grid { Axis, Edge, Stroke, draws }
+part proofs/ink
+
+import ./grid { Axis, Edge, Shift, Stroke, draws }
 
 // An unbroken stretch of one grid line, between two positions on it.
 pub data Run { axis: Axis, offset: Int, from: Int, to: Int } where from < to
@@ -140,37 +142,52 @@ fn Ink.gaps_along(self, run: Run) -> List<Run> {
   gaps
 }
 
-pub proof fn same_edges_make_same_ink(a: Ink, b: Ink) {
-  require every edge: Edge { covers(a.runs, edge) == covers(b.runs, edge) }
-  claim a == b
+pub fn Ink.shifted(self, shift: Shift) -> Ink {
+  claim is_shifted(self, shift, result)
 
-  prove every run in a.runs { b.runs.has(run) } by { has_same_run(a, b, run) }
-  prove every run in b.runs { a.runs.has(run) } by { has_same_run(b, a, run) }
+  runs = @runs.map(run => run.shifted(shift))
+  prove every edge: Edge {
+    every i in 0..runs.size { runs[i].covers(edge) == @runs[i].covers(edge.before(shift)) }
+  }
 
-  same_members_sorted(a.runs, b.runs, (x, y) => x.is_clear_before(y))
+  Ink { runs }
 }
 
-pub spec fn Run.edge(self, at: Int) -> Edge { Edge { axis: @axis, offset: @offset, at } }
-
-// The run of b that covers this run's first edge can't start or end anywhere else, since each ink
-// is blank just beyond the ends of its runs.
-proof fn has_same_run(a: Ink, b: Ink, run: Run) {
-  require every edge: Edge { covers(a.runs, edge) == covers(b.runs, edge) }
-  require a.runs.has(run)
-  claim b.runs.has(run)
-
-  is_blank_beyond(a, run)
-  prove covers(a.runs, run.edge(run.from))
-  prove every other in b.runs {
-    if other.covers(run.edge(run.from)) { other == run }
-  } by {
-    is_blank_beyond(b, other)
-    prove not other.covers(run.edge(run.from - 1)) and not other.covers(run.edge(run.to))
-    prove not run.covers(other.edge(other.to))
+pub spec fn is_shifted(ink: Ink, shift: Shift, moved: Ink) -> Bool {
+  every edge: Edge {
+    covers(moved.runs, edge) == covers(ink.runs, edge.before(shift))
   }
 }
 
-proof fn is_blank_beyond(ink: Ink, run: Run) {
-  require ink.runs.has(run)
-  claim not covers(ink.runs, run.edge(run.from - 1)) and not covers(ink.runs, run.edge(run.to))
+fn Run.shifted(self, shift: Shift) -> Run {
+  along = @axis.position(shift.right, shift.up)
+  offset = @offset + @axis.offset(shift.right, shift.up)
+  Run { axis: @axis, offset, from: @from + along, to: @to + along }
+}
+
+// Finds a shift that lays this ink exactly over the other. A shift keeps the runs in order, so the
+// only one to try is the one that brings the first runs together.
+pub fn Ink.shift_onto(self, other: Ink) -> Shift? {
+  claim if result is some(shift) { is_shifted(self, shift, other) }
+  claim if result is none {
+    every shift: Shift { not is_shifted(self, shift, other) }
+  }
+
+  shift = if @runs.first() is some(mine) and other.runs.first() is some(theirs) {
+    (x1, y1) = mine.ends().0
+    (x2, y2) = theirs.ends().0
+    Shift { right: x2 - x1, up: y2 - y1 }
+  } else {
+    Shift {}
+  }
+
+  moved = @shifted(shift)
+  prove every fitting: Shift {
+    if is_shifted(self, fitting, other) { moved == other }
+  } by {
+    first_runs_fix_the_shift(self, fitting, other)
+    same_edges_make_same_ink(moved, other)
+  }
+
+  if moved == other { shift } else { none }
 }

@@ -1,4 +1,4 @@
-import ./sketches { Scribble, steps_along, steps_of, stroke, strokes_of }
+import ./sketches { Scribble, Small, steps_along, steps_of, stroke, strokes_of }
 
 test "strokes that overlap or meet become one run" {
   ink = Ink.of([stroke(5, 1, 3, 1), stroke(0, 1, 2, 1), stroke(1, 1, 3, 1), stroke(4, 1, 5, 1)])
@@ -38,4 +38,20 @@ test "what's lacking matches the model, in as few pieces as can be" (
   pieces = Ink.of(strokes_of(a)).without(Ink.of(strokes_of(b)))
   expect steps_along(pieces) == steps_of(strokes_of(a)).difference(steps_of(strokes_of(b)))
   expect merged(pieces) == pieces
+}
+
+test "a shifted drawing is found again" (scribbles: List<Scribble>, right: Small, up: Small) {
+  strokes = strokes_of(scribbles)
+  moved = strokes.map(s => stroke(s.from.x + right, s.from.y + up, s.to.x + right, s.to.y + up))
+  ink = Ink.of(strokes)
+  expect ink.shifted(Shift { right, up }) == Ink.of(moved)
+  expected = if ink.runs.is_empty() { Shift {} } else { Shift { right, up } }
+  expect ink.shift_onto(Ink.of(moved)) == expected
+}
+
+test "no shift fits another shape or a blank page" {
+  line = Ink.of([stroke(0, 0, 2, 0)])
+  for other in [Ink.of([stroke(0, 0, 3, 0)]), Ink.of([stroke(0, 0, 0, 2)]), Ink.of([])] {
+    expect line.shift_onto(other) is none and other.shift_onto(line) is none
+  }
 }
