@@ -1,0 +1,85 @@
+// The new comparison, and the promises that it makes to a child.
+import ./grid { Edge, Stroke, draws }
+import ./ink { Ink, Run, covers }
+import ./placement { Leeway, Placement }
+
+pub type Mark = passed(Placement) | failed(Difference)
+
+// How a drawing differs from the placed answer. The pieces lie where the child drew.
+pub data Difference { placement: Placement, missing: List<Run>, extra: List<Run> }
+
+pub fn mark(answer: [Stroke], leeway: Leeway, drawing: [Stroke]) -> Mark {
+  // A drawing passes if it's the answer in a permitted place, and only then.
+  claim if result is :passed(found) { leeway.permits(found) and is_same(answer, found, drawing) }
+  claim every place: Placement {
+    if leeway.permits(place) and is_same(answer, place, drawing) { result is :passed(_) }
+  }
+
+  // A failing drawing comes with at least one piece.
+  claim if result is :failed(difference) { difference.missing.size + difference.extra.size > 0 }
+
+  // The pieces are just what's missing and what's extra, against a permitted placement.
+  claim if result is :failed(difference) {
+    leeway.permits(difference.placement) and every edge: Edge {
+      wanted = difference.placement.draws(answer, edge)
+      covers(difference.missing, edge) == (wanted and not draws(drawing, edge))
+        and covers(difference.extra, edge) == (draws(drawing, edge) and not wanted)
+    }
+  }
+
+  mark_ink(answer, leeway, Ink.of(drawing))
+}
+
+pub spec fn is_same(answer: [Stroke], place: Placement, drawing: [Stroke]) -> Bool {
+  every edge: Edge { place.draws(answer, edge) == draws(drawing, edge) }
+}
+
+// This sees only the ink, so not even its choice of pieces can depend on how the pen moved.
+fn mark_ink(answer: [Stroke], leeway: Leeway, drawn: Ink) -> Mark {
+  if placement.exact(answer, leeway, drawn) is some(found) { return :passed(found) }
+
+  place = Placement {}
+  wanted = place.ink(answer)
+  :failed(Difference {
+    placement: place,
+    missing: wanted.without(drawn),
+    extra: drawn.without(wanted),
+  })
+}
+
+// Two ways of drawing the same edges get the same mark, down to the pieces. That covers any order,
+// any direction, retracing, and breaking a stroke into shorter ones.
+pub proof fn only_the_edges_matter(answer: [Stroke], leeway: Leeway, a: [Stroke], b: [Stroke]) {
+  require every edge: Edge { draws(a, edge) == draws(b, edge) }
+  claim mark(answer, leeway, a) == mark(answer, leeway, b)
+
+  ink.same_edges_make_same_ink(Ink.of(a), Ink.of(b))
+}
+
+// The same promise in terms of strokes alone, so that it doesn't rest on what an edge is.
+pub proof fn order_direction_and_repeats_never_matter(
+  answer: [Stroke],
+  leeway: Leeway,
+  a: [Stroke],
+  b: [Stroke],
+) {
+  require every stroke in a { has_either_way(b, stroke) }
+  require every stroke in b { has_either_way(a, stroke) }
+  claim mark(answer, leeway, a) == mark(answer, leeway, b)
+
+  only_the_edges_matter(answer, leeway, a, b)
+}
+
+pub spec fn has_either_way(strokes: [Stroke], stroke: Stroke) -> Bool {
+  any other in strokes {
+    other == stroke or (other.from == stroke.to and other.to == stroke.from)
+  }
+}
+
+// The old checker accepts just the drawings whose strokes are the answer's, one for one.
+pub proof fn exact_match_still_passes(answer: [Stroke], leeway: Leeway, drawing: [Stroke]) {
+  require drawing == answer
+  claim mark(answer, leeway, drawing) is :passed(_)
+
+  prove is_same(answer, Placement {}, drawing)
+}

@@ -1,0 +1,99 @@
+import ./grid { Shift }
+import ./placement { Turn }
+import ./sketches { Scribble, Small, Step, step, steps_along, steps_of, stroke, strokes_of }
+
+fn square() -> List<Stroke> {
+  [stroke(0, 0, 2, 0), stroke(2, 0, 2, 2), stroke(2, 2, 0, 2), stroke(0, 2, 0, 0)]
+}
+
+fn pieces(result: Mark) -> (List<((Int, Int), (Int, Int))>, List<((Int, Int), (Int, Int))>) {
+  :failed(difference) = result else return ([], [])
+  (difference.missing.map(run => run.ends()), difference.extra.map(run => run.ends()))
+}
+
+test "a square passes in every order and direction" {
+  var left = square(), drawing = List<Stroke>()
+  while not left.is_empty() {
+    side = left.remove(each(0..left.size))
+    drawing.push(each(side, Stroke { from: side.to, to: side.from }))
+  }
+
+  expect mark(square(), Leeway {}, drawing) == :passed(Placement {})
+}
+
+test "a short side is missing a piece, and a long one has an extra piece" {
+  drawing = [stroke(0, 0, 3, 0), stroke(2, 0, 2, 2), stroke(2, 2, 0, 2), stroke(0, 2, 0, 1)]
+  expect pieces(mark(square(), Leeway {}, drawing)) == ([((0, 0), (0, 1))], [((2, 0), (3, 0))])
+}
+
+test "a blank page matches only a blank answer" {
+  leeway = Leeway { may_shift: each(false, true), turns: [:half] }
+  expect mark([], leeway, [stroke(1, 1, 1, 1)]) == :passed(Placement {})
+  expect mark(square(), leeway, []) is :failed(d) and d.missing.size == 4 and d.extra.is_empty()
+  expect mark([], leeway, square()) is :failed(d) and d.missing.is_empty() and d.extra.size == 4
+}
+
+test "opposite corners of the grid don't overflow" {
+  far = grid.max_coordinate
+  leeway = Leeway { may_shift: true, turns: Turn.all.map(turn => turn) }
+  answer = [stroke(-far, -far, 1 - far, 1 - far)]
+  expect mark(answer, leeway, [stroke(far, far, far - 1, far - 1)])
+    == :passed(Placement { shift: Shift { right: 2 * far - 1, up: 2 * far - 1 } })
+  cross = [stroke(-far, -far, far, far), stroke(-far, far, far, -far)]
+  expect mark(answer, leeway, cross) is :failed(_) and mark(cross, leeway, answer) is :failed(_)
+}
+
+// The model moves single steps, a quarter turn at a time.
+fn placed(steps: Set<Step>, place: Placement) -> Set<Step> {
+  var moved = steps.keys()
+  for _ in 0..place.turn.degrees / 90 { moved = moved.map(s => step(-s.y1, s.x1, -s.y2, s.x2)) }
+  Shift { right, up } = place.shift
+  Set.of(moved.map(s => step(s.x1 + right, s.y1 + up, s.x2 + right, s.y2 + up)))
+}
+
+// It tries every shift that brings one step of the answer to the start of any step that was drawn.
+fn model_passes(answer: Set<Step>, leeway: Leeway, drawn: Set<Step>) -> Bool {
+  for turn in leeway.turns + [Turn.unturned] {
+    turned = placed(answer, Placement { turn })
+    if turned == drawn { return true }
+    if not leeway.may_shift or turned.is_empty() { continue }
+    for target in drawn {
+      shift = Shift { right: target.x1 - turned.key_at(0).x1, up: target.y1 - turned.key_at(0).y1 }
+      if placed(turned, Placement { shift }) == drawn { return true }
+    }
+  }
+
+  false
+}
+
+// A child's attempt is the answer, perhaps moved, with a few steps forgotten and a few slips added.
+data Attempt { turn: Turn, shift: (Small, Small)?, forgotten: sketches.Steps, slip: Scribble? }
+
+fn Attempt.at(self, answer: [Stroke]) -> List<Stroke> {
+  (right, up) = @shift else (0, 0)
+  steps = placed(steps_of(answer), Placement { turn: @turn, shift: Shift { right, up } }).keys()
+  var drawing = steps[min(@forgotten, steps.size)..].map(s => stroke(s.x1, s.y1, s.x2, s.y2))
+  if @slip is some(slip) { drawing.append(strokes_of([slip])) }
+  drawing
+}
+
+test "marks and pieces match the model" (
+  scribbles: List<Scribble>,
+  leeway: Leeway,
+  attempt: Attempt,
+) {
+  answer = strokes_of(scribbles)
+  drawing = attempt.at(answer)
+  drawn = steps_of(drawing)
+  result = mark(answer, leeway, drawing)
+  expect (result is :passed(_)) == model_passes(steps_of(answer), leeway, drawn)
+  match result {
+    :passed(place) => expect placed(steps_of(answer), place) == drawn
+    :failed(difference) => {
+      wanted = placed(steps_of(answer), difference.placement)
+      expect steps_along(difference.missing) == wanted.difference(drawn)
+      expect steps_along(difference.extra) == drawn.difference(wanted)
+      expect model_passes(steps_of(answer), leeway, wanted)
+    }
+  }
+}
