@@ -6,6 +6,8 @@ import ./grid { Axis, Edge, Shift, Stroke, draws }
 // An unbroken stretch of one grid line, between two positions on it.
 pub data Run { axis: Axis, offset: Int, from: Int, to: Int } where from < to
 
+pub fn Run.steps(self) -> Int { @to - @from }
+
 // Returns the points at a run's two ends. A shifted run may end beyond the pen's own reach.
 pub fn Run.ends(self) -> ((Int, Int), (Int, Int)) {
   (@axis.point(@offset, @from), @axis.point(@offset, @to))

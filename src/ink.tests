@@ -15,7 +15,7 @@ expect Ink.of([stroke(2, 2, 2, 2)]) == Ink.of([])
 
 test "the runs are as long as the steps that were walked" (scribbles: List<Scribble>) {
   strokes = strokes_of(scribbles)
-  expect Ink.of(strokes).runs.sum(run => run.to - run.from) == steps_of(strokes).size
+  expect Ink.of(strokes).runs.sum(run => run.steps()) == steps_of(strokes).size
 }
 
 test "drawing a step at a time leaves the same ink" (scribbles: List<Scribble>) {

@@ -1,4 +1,5 @@
 // The new comparison, and the promises that it makes to a child.
+import ./closest
 import ./grid { Edge, Stroke, draws }
 import ./ink { Ink, Run, covers }
 import ./placement { Leeway, Placement }
@@ -38,7 +39,7 @@ pub spec fn is_same(answer: [Stroke], place: Placement, drawing: [Stroke]) -> Bo
 fn mark_ink(answer: [Stroke], leeway: Leeway, drawn: Ink) -> Mark {
   if placement.exact(answer, leeway, drawn) is some(found) { return :passed(found) }
 
-  place = Placement {}
+  place = closest.place(answer, leeway, drawn)
   wanted = place.ink(answer)
   :failed(Difference {
     placement: place,

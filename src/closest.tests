@@ -1,0 +1,41 @@
+import ./sketches { Scribble, Small, stroke, strokes_of }
+
+fn anywhere() -> Leeway {
+  Leeway { may_shift: true, turns: [:quarter, :half, :three_quarters] }
+}
+
+fn flag() -> List<Stroke> { [stroke(0, 0, 0, 5), stroke(0, 5, 2, 3), stroke(2, 3, 0, 3)] }
+
+test "a stray line doesn't drag the answer off the rest of the drawing" {
+  drawn = Ink.of([stroke(9, 9, 4, 9), stroke(4, 9, 6, 11), stroke(-20, -20, 20, -20)])
+  expect place(flag(), anywhere(), drawn)
+    == Placement { turn: :quarter, shift: Shift { right: 9, up: 9 } }
+}
+
+test "the answer is moved only as the exercise permits" {
+  drawn = Ink.of([stroke(0, 0, -5, 0), stroke(7, 0, 7, 4)])
+  expect place(flag(), Leeway {}, drawn) == Placement {}
+  expect place(flag(), Leeway { turns: [:quarter] }, drawn) == Placement { turn: :quarter }
+  expect place(flag(), Leeway { may_shift: true }, drawn)
+    == Placement { shift: Shift { right: 7, up: 0 } }
+}
+
+test "a cross with long arms is matched at its middle" {
+  drawn = Ink.of([stroke(2, 5, 8, 5), stroke(5, 2, 5, 8)])
+  expect place([stroke(-1, 0, 1, 0), stroke(0, -1, 0, 1)], anywhere(), drawn)
+    == Placement { shift: Shift { right: 5, up: 5 } }
+}
+
+test "one forgotten stroke is never made to look worse" (
+  scribbles: List<Scribble>,
+  forgotten: Scribble,
+  turn: Turn,
+  right: Small,
+  up: Small,
+) {
+  answer = strokes_of(scribbles + [forgotten])
+  intended = Placement { turn, shift: Shift { right, up } }
+  drawn = intended.ink(strokes_of(scribbles))
+  found = place(answer, anywhere(), drawn)
+  expect missing_steps(found.ink(answer), drawn) <= missing_steps(intended.ink(answer), drawn)
+}
