@@ -1,0 +1,43 @@
+// Reads the teacher's list of exercises, and traces each model answer.
+import json { Json }
+import ./grid { Stroke }
+import ./old_checker { OldChecker }
+import ./placement { Leeway, Turn }
+
+type Degrees = Int where it is 0 | 90 | 180 | 270, "must be 0, 90, 180 or 270"
+
+data Entry is Json { name: Text, answer: Text, may_shift: Bool = false, turns: List<Degrees> = [] }
+
+pub data Exercise { answer_moves: Text, answer: List<Stroke>, leeway: Leeway }
+
+pub type Problem =
+  | bad_json(json.Error)
+  | repeated(name: Text)
+  | bad_answer(name: Text, reason: Text)
+
+pub fn Problem.message(self) -> Text {
+  match self {
+    :bad_json(error) => "{error}"
+    :repeated(name) => "two exercises are named \"{name}\""
+    :bad_answer(name, reason) => "the answer to \"{name}\" can't be drawn: {reason}"
+  }
+}
+
+// Returns the exercises by name. An unknown field is refused, since a misspelled `may_shift` would
+// quietly fail children who deserve to pass.
+pub fn read_all(source: [u8]) -> Map<Text, Exercise> {
+  entries = json.decode_strict<List<Entry>>(source) catch e { fail Problem.bad_json(e) }
+  var by_name = Map<Text, Exercise>()
+  for entry in entries {
+    if by_name.has(entry.name) { fail Problem.repeated(entry.name) }
+    answer = OldChecker.trace_moves(entry.answer) catch e {
+      fail Problem.bad_answer(entry.name, e.reason)
+    }
+
+    turns = Turn.all.filter(turn => entry.turns.has(turn.degrees))
+    leeway = Leeway { may_shift: entry.may_shift, turns }
+    by_name[entry.name] = Exercise { answer_moves: entry.answer, answer, leeway }
+  }
+
+  by_name
+}
