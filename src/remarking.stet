@@ -1,0 +1,73 @@
+// Gives each piece of saved work its old mark and its new one.
+import json { Json }
+import ./exercises { Exercise }
+import ./grid { Stroke }
+import ./marking { Mark }
+import ./old_checker { OldChecker }
+
+// The school's records may have other fields, which are ignored.
+pub data Submission is Json { pupil: Text, exercise: Text, moves: Text }
+
+pub data Marked { drawing: List<Stroke>, passed_before: Bool, mark: Mark }
+
+// A program that can't be run has no drawing, so it neither passes nor fails.
+pub type Outcome = marked(Marked) | not_run(reason: Text)
+
+pub data Row { line: Int, submission: Submission, outcome: Outcome }
+
+// A line that isn't a submission to a known exercise.
+pub data Skipped { line: Int, reason: Text }
+
+pub type Results { pub readonly rows: List<Row> = [], pub readonly skipped: List<Skipped> = [] }
+
+pub fn Results.new() -> Results { Results {} }
+
+pub fn Results.add(edit self, by_name: Map<Text, Exercise>, line: Int, source: [u8]) {
+  // No line drops out unnoticed, and none disturbs the ones before it.
+  claim @rows.size + @skipped.size == old @rows.size + old @skipped.size + 1
+  claim (old @rows).is_prefix_of(@rows) and (old @skipped).is_prefix_of(@skipped)
+
+  submission = json.decode_strict<Submission>(source, ignores_unknown_names: true) catch e {
+    return @skipped.push(Skipped { line, reason: "{e}" })
+  }
+
+  exercise = by_name.get(submission.exercise) else return @skipped.push(Skipped {
+    line,
+    reason: "no exercise is named \"{submission.exercise}\"",
+  })
+
+  outcome = remark(exercise, submission.moves)
+  @rows.push(Row { line, submission, outcome })
+}
+
+fn remark(exercise: Exercise, moves: Str) -> Outcome {
+  drawing = OldChecker.trace_moves(moves) catch e { return :not_run(e.reason) }
+  passed_before = OldChecker.accepts(exercise.answer_moves, moves) catch _ {
+    panic("the old checker refused moves that it had just traced")
+  }
+
+  mark = marking.mark(exercise.answer, exercise.leeway, drawing)
+  :marked(Marked { drawing, passed_before, mark })
+}
+
+// How the new mark compares with the old. No work should ever be `now_fails`, but the summary
+// counts it so that the teacher can see that.
+pub table Change | title: Str {
+  still_passes   | "Still passes"
+  now_passes     | "Now passes"
+  still_fails    | "Still fails"
+  now_fails      | "Now fails"
+  not_marked     | "Not marked"
+}
+
+pub fn Outcome.change(self) -> Change {
+  :marked(marked) = self else return :not_marked
+  match marked.mark {
+    :passed(_) => if marked.passed_before { :still_passes } else { :now_passes }
+    :failed(_) => if marked.passed_before { :now_fails } else { :still_fails }
+  }
+}
+
+pub fn Results.count(self, change: Change) -> Int {
+  @rows.count(row => row.outcome.change() == change)
+}
