@@ -1,0 +1,63 @@
+// Draws a child's ink as SVG, with the missing and extra pieces picked out.
+import markup
+import ./ink { Run }
+
+const size = 260.0           // pixels on each side
+const smallest_square = 6.0  // pixels. A finer grid would be a gray blur, so it's left out.
+
+// The square part of the grid that's shown. Pixels are worked out here and not by a viewBox, since
+// a browser's own numbers are too coarse for the far parts of the grid.
+type Frame { left: Int, top: Int, squares: Int }
+
+// Centers the runs, with a margin.
+fn Frame.around(runs: [Run]) -> Frame {
+  points = runs.flat_map(run => [run.ends().0, run.ends().1])
+  (left, right) = extent(points.map(point => point.0))
+  (bottom, top) = extent(points.map(point => point.1))
+  longest = max(right - left, top - bottom)
+  squares = longest + 2 * (longest / 16 + 1)
+  Frame {
+    left: left - (squares - (right - left)) / 2,
+    top: top + (squares - (top - bottom)) / 2,
+    squares,
+  }
+}
+
+// A blank page is shown around the pen's start.
+fn extent(values: [Int]) -> (Int, Int) { (values.min() else 0, values.max() else 0) }
+
+fn Frame.pixels(self, squares: Int) -> Text { (F64(squares) * size / F64(@squares)).to_fixed(1) }
+
+fn Frame.at(self, point: (Int, Int)) -> Text {
+  "{@pixels(point.0 - @left)} {@pixels(@top - point.1)}"
+}
+
+fn Frame.path(self, runs: [Run]) -> Text {
+  var path = ""
+  for run in runs { path.add("M{@at(run.ends().0)}L{@at(run.ends().1)}") }
+  path
+}
+
+fn Frame.grid_path(self) -> Text {
+  var path = ""
+  if size / F64(@squares) < smallest_square { return path }
+  for line in 1..@squares {
+    path.add("M{@pixels(line)} 0V{size}M0 {@pixels(line)}H{size}")
+  }
+
+  path
+}
+
+// The page's style colors each class. Lines have round ends, so even a tiny piece shows as a dot.
+pub fn svg(drawn: [Run], missing: [Run], extra: [Run], label: Str) -> Html {
+  frame = Frame.around(drawn + missing)
+  """
+    <svg viewBox="0 0 {size} {size}" role="img" aria-label="{label}">
+    <path class="grid" d="{frame.grid_path()}"/>
+    <path class="drawn" d="{frame.path(drawn)}"/>
+    <path class="extra" d="{frame.path(extra)}"/>
+    <path class="missing" d="{frame.path(missing)}"/>
+    <circle class="start" r="5" cx="{frame.pixels(-frame.left)}" cy="{frame.pixels(frame.top)}"/>
+    </svg>
+    """
+}
