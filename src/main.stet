@@ -1,4 +1,4 @@
-// fairmark EXERCISES SUBMISSIONS
+// fairmark EXERCISES SUBMISSIONS [--report FILE]
 //
 // Marks saved drawings again, and compares each new mark with the old checker's.
 import cli
@@ -6,15 +6,19 @@ import io
 import system
 import ./exercises
 import ./remarking { Results }
+import ./report
 import ./summary
 
 // Marks saved drawings again, whatever the order of their strokes, and compares the marks.
 data Options {
   exercises: cli.File,    // a JSON list of the exercises
   submissions: cli.File,  // the saved work, as one JSON object on each line
+  report: cli.File?,      // save a web page that draws the missing and extra pieces
 }
 
-Options is cli.Cli { exercises as "EXERCISES", submissions as "SUBMISSIONS" }
+Options is cli.Cli {
+  exercises as "EXERCISES", submissions as "SUBMISSIONS", report as "--report FILE"
+}
 
 // Each holds the message for the user.
 type Failure = bad_input(Text) | lost_output(Text)
@@ -36,9 +40,28 @@ fn remark_files(options: Options) -> Results {
   results
 }
 
+fn refuse_to_overwrite_input(options: Options) {
+  out = options.report else return
+  for input in [options.exercises.path(), options.submissions.path()] {
+    is_input = io.is_same_file(out.path(), input) catch e { fail Failure.bad_input("{e}") }
+    if is_input {
+      fail Failure.bad_input("the report would overwrite {out}, which is an input")
+    }
+  }
+}
+
 fn run(options: Options) -> u8 {
+  refuse_to_overwrite_input(options)
   results = remark_files(options)
   for skipped in results.skipped { complain("skipped line {skipped.line}: {skipped.reason}") }
+
+  // The report comes first, so that it's saved even if the table's reader goes away.
+  if options.report is some(out) {
+    io.save_or_print(out.path(), add => add(report.page(results).text())) catch e {
+      fail Failure.lost_output("the report wasn't saved: {e}")
+    }
+  }
+
   io.write_stdout(summary.text(results)) catch e {
     fail Failure.lost_output("the output is incomplete: {e}")
   }

@@ -1,5 +1,5 @@
 // These tests run the real main, and the real Python module, on a simulated machine.
-import server/scenarios { CommandResult, run_command, write_file }
+import server/scenarios { CommandResult, check_all_or_nothing, read_file, run_command, write_file }
 
 const sample_exercises: [u8] = embed "../sample/exercises.json"
 const sample_submissions: [u8] = embed "../sample/submissions.jsonl"
@@ -70,5 +70,58 @@ test "nothing is marked without both files and sound exercises" with scenarios {
       exit_code: 2,
       stderr: "fairmark: exercises: the answer to \"a\" can't be drawn: \"hop\" isn't a command\n",
     }
+  })
+}
+
+fn saved_report() -> Text { read_file("page") else panic("there's no report") }
+
+test "the report draws all the work, and lists the pieces" with scenarios {
+  with_tool(() => {
+    expect run_command("exercises work --report page")
+      == CommandResult { stdout: "{sample_output}\n" }
+    page = saved_report()
+    expect page.count("<article>") == 8 and page.count(`role="img"`) == 7
+
+    // Chloé's card is the first.
+    card = page.cut_text("</article>").0
+    expect card.contains("<h2>Still fails</h2>") and card.contains("Chloé")
+    expect card.contains("<li>Missing: (0, 0) to (0, 2)</li><li>Extra: (4, 0) to (5, 0)</li>")
+    expect card.contains(`class="missing" d="M37.1 185.7L37.1 111.4"`)
+    expect card.contains(`class="extra" d="M185.7 185.7L222.9 185.7"`)
+  })
+}
+
+test "a child can't put markup in the report" with scenarios {
+  with_tool(() => {
+    write_file(
+      "work",
+      `
+        {"pupil": "\"><script>", "exercise": "square", "moves": ""}
+        {"pupil": "Kit", "exercise": "square", "moves": "</pre><script>"}
+        {"pupil": "Lu", "exercise": "<script>", "moves": ""}
+        `,
+    )
+    expect run_command("exercises work --report page").exit_code == 1
+    expect not saved_report().contains("<script") and saved_report().contains("Skipped line 3")
+  })
+}
+
+test "the report never overwrites an input" with scenarios {
+  input = each("exercises", "work")
+  with_tool(() => {
+    before = read_file(input)
+    expect run_command("exercises work --report ./{input}") == CommandResult {
+      exit_code: 2,
+      stderr: "fairmark: the report would overwrite ./{input}, which is an input\n",
+    }
+
+    expect read_file(input) == before
+  })
+}
+
+test "whatever fails, the report is the old one or the new one" with scenarios {
+  with_tool(() => {
+    write_file("page", "last term's report")
+    check_all_or_nothing("exercises work --report page")
   })
 }
