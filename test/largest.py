@@ -1,0 +1,58 @@
+#!/usr/bin/env python3
+"""Runs the built program on the longest programs that can be traced, and on a large archive."""
+
+import json
+import os
+import subprocess
+
+
+def run(exercises, submissions):
+    with open("exercises.json", "w") as file:
+        json.dump(exercises, file)
+    with open("work.jsonl", "w") as file:
+        for exercise, moves in submissions:
+            print(json.dumps({"pupil": "Ann", "exercise": exercise, "moves": moves}), file=file)
+    command = [os.environ["PROGRAM"], "exercises.json", "work.jsonl", "--report", "page.html"]
+    lines = subprocess.run(command, check=True, capture_output=True, text=True).stdout.splitlines()
+    with open("page.html") as file:
+        assert file.read().count("<article>") == len(submissions)
+    return [" ".join(line.split()[3:]) for line in lines[1:-2]], lines[-1]
+
+
+def exercise(name, answer):
+    return {"name": name, "answer": answer, "may_shift": True, "turns": [90, 180, 270]}
+
+
+# 100,000 moves, which leave 50,000 runs that can't be merged.
+stairs = "forward 1 left 90 forward 2 right 90 "
+wide = "forward 1000000000 back 2000000000"
+rows, _ = run(
+    [exercise("stairs", stairs * 25_000), exercise("wide", wide)],
+    [
+        ("stairs", stairs * 25_000),
+        ("stairs", "right 90 " + stairs * 24_999 + "forward 1 left 90 forward 2"),
+        ("stairs", stairs * 24_999 + "forward 1 left 90 forward 3"),
+        ("stairs", stairs * 25_000 + "forward 1"),
+        ("wide", "left 90 " + wide),
+        ("wide", wide + " left 90 forward 1"),
+        ("wide", stairs * 25_000),
+    ],
+)
+assert rows == [
+    "pass pass",
+    "fail pass allowing a 270° left turn",
+    "fail fail 1 extra piece",
+    "- - the program makes more than 100,000 moves",
+    "fail pass allowing a 90° left turn",
+    "fail fail 1 extra piece",
+    # The best that one straight line can do is to cover a riser, which is two steps long.
+    "fail fail 1 missing piece, 49,999 extra pieces, "
+    "allowing a 90° left turn and a shift of (1, 1000000000)",
+], rows
+
+square = "repeat 4 [forward 4 left 90]"
+attempts = [square, "repeat 4 [back 4 left 90]", "repeat 3 [forward 4 right 90]", "hop"]
+_, totals = run([exercise("square", square)], [("square", moves) for moves in attempts] * 25_000)
+assert totals == (
+    "Still passes: 25000. Now passes: 25000. Still fails: 25000. Now fails: 0. Not marked: 25000."
+), totals
