@@ -80,8 +80,9 @@ fn merged(sorted: [Run]) -> List<Run> {
 
   var done = List<Run>(), open = sorted.first() else return []
   for at, run in sorted {
-    invariant is_merged(done) and every earlier in done { earlier.is_clear_before(open) }
     invariant every later in sorted[at..] { not later.starts_before(open) }
+
+    // The finished runs and the open one cover just what has been read.
     invariant every edge: Edge {
       (covers(done, edge) or open.covers(edge))
         == (covers(sorted[..at], edge) or sorted[0].covers(edge))
@@ -106,14 +107,7 @@ pub fn Ink.without(self, other: Ink) -> List<Run> {
   }
 
   var pieces = List<Run>()
-  for at, run in @runs {
-    invariant every edge: Edge {
-      covers(pieces, edge) == (covers(@runs[..at], edge) and not covers(other.runs, edge))
-    }
-
-    pieces.append(other.gaps_along(run))
-  }
-
+  for run in @runs { pieces.append(other.gaps_along(run)) }
   pieces
 }
 
@@ -130,6 +124,7 @@ fn Ink.gaps_along(self, run: Run) -> List<Run> {
       if earlier.shares_line(run) { earlier.to <= from }
     }
 
+    // Every gap before `from` has been found.
     invariant every edge: Edge {
       covers(gaps, edge) == (run.covers(edge) and edge.at < from and not covers(@runs, edge))
     }
@@ -147,12 +142,7 @@ fn Ink.gaps_along(self, run: Run) -> List<Run> {
 pub fn Ink.shifted(self, shift: Shift) -> Ink {
   claim is_shifted(self, shift, result)
 
-  runs = @runs.map(run => run.shifted(shift))
-  prove every edge: Edge {
-    every i in 0..runs.size { runs[i].covers(edge) == @runs[i].covers(edge.before(shift)) }
-  }
-
-  Ink { runs }
+  Ink { runs: @runs.map(run => run.shifted(shift)) }
 }
 
 pub spec fn is_shifted(ink: Ink, shift: Shift, moved: Ink) -> Bool {

@@ -90,11 +90,7 @@ pub fn exact(answer: [Stroke], leeway: Leeway, drawn: Ink) -> Placement? {
     every other: Placement { not (leeway.permits(other) and other.fits(answer, drawn)) }
   }
 
-  for at, turn in Turn.all {
-    invariant every other: Placement {
-      if Int(other.turn) < at { not (leeway.permits(other) and other.fits(answer, drawn)) }
-    }
-
+  for turn in Turn.all {
     if not leeway.permits_turn(turn) { continue }
     if exact_shift(answer, turn, leeway.may_shift, drawn) is some(shift) {
       return Placement { turn, shift }
@@ -116,12 +112,7 @@ fn exact_shift(answer: [Stroke], turn: Turn, may_shift: Bool, drawn: Ink) -> Shi
   }
 
   turned = turn.ink(answer)
-  prove every shift: Shift {
-    Placement { turn, shift }.fits(answer, drawn) == ink.is_shifted(turned, shift, drawn)
-  }
-
   if may_shift { return turned.shift_onto(drawn) }
-  prove every edge: Edge { edge.before(Shift {}) == edge }
   prove if ink.is_shifted(turned, Shift {}, drawn) { turned == drawn } by {
     ink.same_edges_make_same_ink(turned, drawn)
   }

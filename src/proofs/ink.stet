@@ -6,8 +6,6 @@ pub proof fn same_edges_make_same_ink(a: Ink, b: Ink) {
 
   prove every run in a.runs { b.runs.has(run) } by { has_same_run(a, b, run) }
   prove every run in b.runs { a.runs.has(run) } by { has_same_run(b, a, run) }
-
-  same_members_sorted(a.runs, b.runs, (x, y) => x.is_clear_before(y))
 }
 
 pub spec fn Run.edge(self, at: Int) -> Edge { Edge { axis: @axis, offset: @offset, at } }
@@ -20,13 +18,10 @@ proof fn has_same_run(a: Ink, b: Ink, run: Run) {
   claim b.runs.has(run)
 
   is_blank_beyond(a, run)
-  prove covers(a.runs, run.edge(run.from))
   prove every other in b.runs {
     if other.covers(run.edge(run.from)) { other == run }
   } by {
     is_blank_beyond(b, other)
-    prove not other.covers(run.edge(run.from - 1)) and not other.covers(run.edge(run.to))
-    prove not run.covers(other.edge(other.to))
   }
 }
 
@@ -35,6 +30,8 @@ proof fn is_blank_beyond(ink: Ink, run: Run) {
   claim not covers(ink.runs, run.edge(run.from - 1)) and not covers(ink.runs, run.edge(run.to))
 }
 
+// Each ink's first edge is its least, and a shift keeps edges in order, so it takes one to the
+// other.
 proof fn first_runs_fix_the_shift(ink: Ink, shift: Shift, moved: Ink) {
   require is_shifted(ink, shift, moved)
   claim ink.runs.is_empty() == moved.runs.is_empty()
@@ -45,26 +42,14 @@ proof fn first_runs_fix_the_shift(ink: Ink, shift: Shift, moved: Ink) {
   if ink.runs.first() is some(first) {
     start = first.edge(first.from)
     prove after(start, shift).before(shift) == start
-    prove covers(moved.runs, after(start, shift))
-    first_edge_is_least(moved, after(start, shift))
   }
 
   if moved.runs.first() is some(first) {
     prove covers(ink.runs, first.edge(first.from).before(shift))
-    first_edge_is_least(ink, first.edge(first.from).before(shift))
   }
 }
 
 spec fn after(edge: Edge, shift: Shift) -> Edge {
   back = edge.before(shift)
   Edge { ..edge, offset: 2 * edge.offset - back.offset, at: 2 * edge.at - back.at }
-}
-
-proof fn first_edge_is_least(ink: Ink, edge: Edge) {
-  require covers(ink.runs, edge)
-  claim ink.runs.first() is some(first)
-    and Int(first.axis) <= Int(edge.axis)
-    and if first.axis == edge.axis {
-      first.offset < edge.offset or (first.offset == edge.offset and first.from <= edge.at)
-    }
 }
