@@ -20,3 +20,14 @@
    that passes.
 6. No saved work silently drops out of the comparison, and one child's broken program doesn't stop
    the others from being marked.
+
+## Other rules that a user would notice
+- A move of no length draws nothing for the new mark, though the old checker counts it as a segment.
+- A blank model answer is allowed, and only a blank page matches it.
+- Where several placements fit equally well, the smallest left turn is the one that's reported.
+- Commands may be in either case, a distance or an angle may be negative, and a number has at most
+  ten digits. Each time around a `repeat` counts as a move.
+- A pupil's attempts are marked one by one, and are told apart by their line numbers.
+- Blank lines and unknown fields in the submissions are ignored. An unknown field or a repeated name
+  in the exercises stops the run. Exercise names have to match exactly.
+- The report shows failing work first. It replaces an older report, but never one of the inputs.
