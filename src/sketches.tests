@@ -45,3 +45,28 @@ pub fn steps_along(runs: [Run]) -> Set<Step> {
     walk(x1, y1, x2, y2)
   }))
 }
+
+// Returns moves that draw just these strokes. The pen faces right again after each one.
+pub fn moves_for(strokes: [Stroke]) -> Text {
+  var moves = "", at = Point { x: 0, y: 0 }
+  for Stroke { from, to } in strokes {
+    moves.add("penup forward {from.x - at.x} left 90 forward {from.y - at.y} right 90 pendown ")
+    degrees = heading((to.x - from.x).sign(), (to.y - from.y).sign())
+    steps = max((to.x - from.x).abs(), (to.y - from.y).abs())
+    moves.add("left {degrees} forward {steps} right {degrees} ")
+    at = to
+  }
+
+  moves
+}
+
+table heading(dx: Int, dy: Int) -> Int {
+  1  | 1  => 45
+  0  | 1  => 90
+  -1 | 1  => 135
+  -1 | 0  => 180
+  -1 | -1 => 225
+  0  | -1 => 270
+  1  | -1 => 315
+  _  | _  => 0
+}
