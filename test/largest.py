@@ -3,7 +3,18 @@
 
 import json
 import os
+import re
 import subprocess
+
+
+def check_pieces(card):
+    """However many pieces a card counts, it lists and draws them all."""
+    for kind in ["missing", "extra"]:
+        counted = re.search(rf"([0-9,]+) {kind} piece", card)
+        count = int(counted[1].replace(",", "")) if counted else 0
+        path = re.search(rf'class="{kind}" d="([^"]*)"', card)
+        assert card.count(f"<li>{kind.title()}: ") == count
+        assert (path[1].count("M") if path else 0) == count
 
 
 def run(exercises, submissions):
@@ -15,7 +26,10 @@ def run(exercises, submissions):
     command = [os.environ["PROGRAM"], "exercises.json", "work.jsonl", "--report", "page.html"]
     lines = subprocess.run(command, check=True, capture_output=True, text=True).stdout.splitlines()
     with open("page.html") as file:
-        assert file.read().count("<article>") == len(submissions)
+        cards = file.read().split("<article>")[1:]
+    assert len(cards) == len(submissions)
+    for card in cards:
+        check_pieces(card)
     return [" ".join(line.split()[3:]) for line in lines[1:-2]], lines[-1]
 
 

@@ -1,0 +1,103 @@
+// These read the page back as a teacher would, from the text of the list and the picture's pixels.
+import json
+import ./exercises { Exercise }
+import ./grid { Stroke }
+import ./old_checker { OldChecker }
+import ./placement { Leeway }
+import ./remarking { Submission }
+import ./sketches { Scribble, moves_for, steps_of, stroke, strokes_of }
+
+fn page_for(answer: [Stroke], leeway: Leeway, drawing: [Stroke]) -> Text {
+  answer_moves = moves_for(answer)
+  task = Exercise { answer_moves, answer: OldChecker.trace_moves(answer_moves), leeway }
+  work = Submission { pupil: "Ann", exercise: "task", moves: moves_for(drawing) }
+  var results = Results.new()
+  results.add(Map.of_pairs([("task", task)]), 1, json.encode(work))
+  page(results).into_text()
+}
+
+// Returns each stretch of the text that follows `start`, up to the next `end`.
+fn between(text: Str, start: Str, end: Str) -> List<Text> {
+  text.split_text(start).list()[1..].map(rest => rest.cut_text(end).0)
+}
+
+fn numbers(text: Str) -> List<F64> {
+  text.split_in(ascii_set(" ,()MLto")).filter_map(word => word.to_float())
+}
+
+fn whole(number: F64) -> Int { number.round().to_int() else panic("not a coordinate") }
+
+fn listed(html: Str, kind: Str) -> List<Stroke> {
+  between(html, "<li>{kind}: ", "</li>").map(item => {
+    [x1, y1, x2, y2] = numbers(item).map(number => whole(number)) else panic("not two points")
+    stroke(x1, y1, x2, y2)
+  })
+}
+
+fn picture_of(html: Str) -> Text { between(html, `role="img"`, "</svg>")[0] }
+
+fn path_of(html: Str, class: Str) -> Text {
+  between(picture_of(html), "class=\"{class}\" d=\"", `"`)[0]
+}
+
+// Counts squares from the dot that marks the pen's start.
+fn pictured(html: Str, class: Str) -> List<Stroke> {
+  square = 260.0 / F64(path_of(html, "grid").count("V") + 1)
+  start_x = numbers(between(picture_of(html), `cx="`, `"`)[0])[0]
+  start_y = numbers(between(picture_of(html), `cy="`, `"`)[0])[0]
+  pixels = numbers(path_of(html, class))
+  expect pixels.all(pixel => 0.0 < pixel < 260.0)
+  pixels.chunks(4).map(ends => {
+    stroke(
+      whole((ends[0] - start_x) / square),
+      whole((start_y - ends[1]) / square),
+      whole((ends[2] - start_x) / square),
+      whole((start_y - ends[3]) / square),
+    )
+  })
+}
+
+fn has_passed(html: Str) -> Bool { between(html, "<h2>", "</h2>")[0].ends_with("passes") }
+
+test "every piece is listed and drawn" {
+  answer = [stroke(0, 0, 5, 0)]
+  drawing = [stroke(1, 0, 2, 0), stroke(3, 0, 4, 0), stroke(0, 1, 0, 2), stroke(2, 3, 3, 2)]
+  html = page_for(answer, Leeway {}, drawing)
+  missing = [stroke(0, 0, 1, 0), stroke(2, 0, 3, 0), stroke(4, 0, 5, 0)]
+  expect listed(html, "Missing") == missing and pictured(html, "missing") == missing
+  expect listed(html, "Extra") == drawing[2..] and pictured(html, "extra") == drawing[2..]
+  expect html.contains("<p>3 missing pieces, 2 extra pieces</p>")
+}
+
+test "a child who mends just what the page shows then passes" (
+  wanted: List<Scribble>,
+  scribbles: List<Scribble>,
+  leeway: Leeway,
+) {
+  answer = strokes_of(wanted)
+  drawn = steps_of(strokes_of(scribbles))
+  html = page_for(answer, leeway, strokes_of(scribbles))
+  missing = listed(html, "Missing")
+  extra = listed(html, "Extra")
+  expect has_passed(html) == (missing.is_empty() and extra.is_empty())
+  expect steps_of(pictured(html, "drawn")) == drawn
+  expect pictured(html, "missing") == missing and pictured(html, "extra") == extra
+
+  // Nothing is asked for that's there already, or blamed that wasn't drawn.
+  expect not drawn.has_any(steps_of(missing)) and drawn.has_all(steps_of(extra))
+
+  mended = drawn.difference(steps_of(extra)).map(s => stroke(s.x1, s.y1, s.x2, s.y2)) + missing
+  expect has_passed(page_for(answer, leeway, mended))
+}
+
+test "the page's style makes each kind of line visible, in a color of its own" {
+  colors = ["grid", "drawn", "missing", "extra"].map(class => {
+    between(head.text(), ".{class} \{ stroke: #", ";")[0]
+  })
+
+  expect Set.of(colors).size == 4
+
+  // The pieces are painted last, so the drawing can't hide them.
+  html = page_for([stroke(0, 0, 1, 0)], Leeway {}, [])
+  expect between(picture_of(html), `<path class="`, `"`) == ["grid", "drawn", "extra", "missing"]
+}
