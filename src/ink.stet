@@ -1,7 +1,7 @@
 // What a pen leaves on the page, with no trace of how it got there.
 part proofs/ink
 
-import ./grid { Axis, Edge, Shift, Stroke, draws }
+import ./grid { Axis, Edge, Shift, Spot, Stroke, draws }
 
 // An unbroken stretch of one grid line, between two positions on it.
 pub data Run { axis: Axis, offset: Int, from: Int, to: Int } where from < to
@@ -10,6 +10,12 @@ pub fn Run.steps(self) -> Int { @to - @from }
 
 // Returns the points at a run's two ends. A shifted run may end beyond the pen's own reach.
 pub fn Run.ends(self) -> ((Int, Int), (Int, Int)) {
+  // A line between the two points goes along the run's edges, and no others.
+  claim every edge: Edge {
+    ((x1, y1), (x2, y2)) = result
+    edge.lies_between(Spot { x: x1, y: y1 }, Spot { x: x2, y: y2 }) == @covers(edge)
+  }
+
   (@axis.point(@offset, @from), @axis.point(@offset, @to))
 }
 

@@ -32,9 +32,13 @@ fn Frame.at(self, point: (Int, Int)) -> Text {
   "{@pixels(point.0 - @left)} {@pixels(@top - point.1)}"
 }
 
+fn Frame.line(self, run: Run) -> Text { "M{@at(run.ends().0)}L{@at(run.ends().1)}" }
+
 fn Frame.path(self, runs: [Run]) -> Text {
+  claim result.bytes == runs.flat_map(run => @line(run).bytes)
+
   var path = ""
-  for run in runs { path.add("M{@at(run.ends().0)}L{@at(run.ends().1)}") }
+  for run in runs { path.add(@line(run)) }
   path
 }
 
@@ -48,15 +52,23 @@ fn Frame.grid_path(self) -> Text {
   path
 }
 
+fn layer(class: Str, path: Str) -> Html { "<path class=\"{class}\" d=\"{path}\"/>" }
+
 // The page's style colors each class. Lines have round ends, so even a tiny piece shows as a dot.
-pub fn svg(drawn: [Run], missing: [Run], extra: [Run], label: Str) -> Html {
+pub fn svg(drawn: [Run], missing: [Run], extra: [Run], pupil: Str) -> Html {
+  // Each kind of line is drawn in full, in its own class.
+  spec shown = Frame.around(drawn + missing)
+  claim result.text().contains(layer("drawn", shown.path(drawn)).text())
+  claim result.text().contains(layer("missing", shown.path(missing)).text())
+  claim result.text().contains(layer("extra", shown.path(extra)).text())
+
   frame = Frame.around(drawn + missing)
   """
-    <svg viewBox="0 0 {size} {size}" role="img" aria-label="{label}">
-    <path class="grid" d="{frame.grid_path()}"/>
-    <path class="drawn" d="{frame.path(drawn)}"/>
-    <path class="extra" d="{frame.path(extra)}"/>
-    <path class="missing" d="{frame.path(missing)}"/>
+    <svg viewBox="0 0 {size} {size}" role="img" aria-label="{pupil}'s drawing">
+    {layer("grid", frame.grid_path())}
+    {layer("drawn", frame.path(drawn))}
+    {layer("extra", frame.path(extra))}
+    {layer("missing", frame.path(missing))}
     <circle class="start" r="5" cx="{frame.pixels(-frame.left)}" cy="{frame.pixels(frame.top)}"/>
     </svg>
     """

@@ -2,7 +2,7 @@
 import markup
 import ./ink { Ink, Run }
 import ./picture
-import ./remarking { Change, Marked, Results, Row }
+import ./remarking { Change, Marked, Results, Row, Skipped }
 import ./summary
 
 const head: Html = embed "report_head.html"
@@ -19,30 +19,43 @@ const section_order: List<Change> = [
 claim every change: Change { section_order.count_of(change) == 1 }
 
 pub fn page(results: Results) -> Html {
-  var parts = List<Html>()
-  for skipped in results.skipped {
-    parts.push("<p>Skipped line {skipped.line}: {skipped.reason}</p>\n")
+  // Every submission has its card, and every skipped line is named.
+  claim every row in results.rows { result.text().contains(card(row).text()) }
+  claim every skipped in results.skipped { result.text().contains(notice(skipped).text()) }
+
+  var html: Html = "{head}<p>{summary.totals(results)}</p>\n"
+  for skipped in results.skipped { html.add(notice(skipped)) }
+  for change in section_order { html.add(section(change, results.rows)) }
+  html.add("</html>\n")
+  html
+}
+
+fn notice(skipped: Skipped) -> Html { "<p>Skipped line {skipped.line}: {skipped.reason}</p>\n" }
+
+fn section(change: Change, rows: [Row]) -> Html {
+  claim every row in rows {
+    if row.outcome.change() == change { result.text().contains(card(row).text()) }
   }
 
-  for change in section_order {
-    var cards = List<Html>()
-    for row in results.rows {
-      if row.outcome.change() == change { cards.push(card(row)) }
-    }
-
-    if not cards.is_empty() {
-      parts.push("<h2>{change.title}</h2>\n<section>\n{cards}</section>\n")
-    }
+  if not rows.any(row => row.outcome.change() == change) { return "" }
+  var html: Html = "<h2>{change.title}</h2>\n<section>\n"
+  for row in rows {
+    if row.outcome.change() == change { html.add(card(row)) }
   }
 
-  "{head}<p>{summary.totals(results)}</p>\n{parts}</html>\n"
+  html.add("</section>\n")
+  html
 }
 
 fn card(row: Row) -> Html {
+  claim if row.outcome is :marked(marked) {
+    result.text().contains(drawing(marked, row.submission.pupil).text())
+  }
+
   work = row.submission
   notes = summary.notes(row.outcome)
   shown: Html = match row.outcome {
-    :marked(marked) => drawing(marked, "{work.pupil}'s drawing")
+    :marked(marked) => drawing(marked, work.pupil)
     :not_run(_) => ""
   }
 
@@ -58,19 +71,34 @@ fn card(row: Row) -> Html {
 }
 
 // The pieces are listed as well as drawn, since one may be too small to make out.
-fn drawing(marked: Marked, label: Str) -> Html {
+fn drawing(marked: Marked, pupil: Str) -> Html {
+  // Every piece is listed, and every piece is given to the picture.
+  claim if marked.mark is :failed(difference) {
+    every piece in difference.missing { result.text().contains(item("Missing", piece).text()) }
+      and every piece in difference.extra { result.text().contains(item("Extra", piece).text()) }
+  }
+
+  claim if marked.mark is :failed(difference) {
+    svg = picture.svg(Ink.of(marked.drawing).runs, difference.missing, difference.extra, pupil)
+    result.text().contains(svg.text())
+  }
+
   drawn = Ink.of(marked.drawing)
-  :failed(difference) = marked.mark else return picture.svg(drawn.runs, [], [], label)
-  svg = picture.svg(drawn.runs, difference.missing, difference.extra, label)
+  :failed(difference) = marked.mark else return picture.svg(drawn.runs, [], [], pupil)
+  svg = picture.svg(drawn.runs, difference.missing, difference.extra, pupil)
   "{svg}<ul>{items("Missing", difference.missing)}{items("Extra", difference.extra)}</ul>"
 }
 
-fn items(kind: Str, pieces: [Run]) -> List<Html> {
-  var list = List<Html>()
-  for piece in pieces {
-    ((x1, y1), (x2, y2)) = piece.ends()
-    list.push("<li>{kind}: ({x1}, {y1}) to ({x2}, {y2})</li>")
-  }
+fn items(kind: Str, pieces: [Run]) -> Html {
+  claim every piece in pieces { result.text().contains(item(kind, piece).text()) }
+  claim result.text().bytes == pieces.flat_map(piece => item(kind, piece).text().bytes)
 
-  list
+  var html: Html = ""
+  for piece in pieces { html.add(item(kind, piece)) }
+  html
+}
+
+fn item(kind: Str, piece: Run) -> Html {
+  ((x1, y1), (x2, y2)) = piece.ends()
+  "<li>{kind}: ({x1}, {y1}) to ({x2}, {y2})</li>"
 }
