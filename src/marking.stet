@@ -16,6 +16,15 @@ pub fn mark(answer: [Stroke], leeway: Leeway, drawing: [Stroke]) -> Mark {
     if leeway.permits(place) and is_same(answer, place, drawing) { result is :passed(_) }
   }
 
+  // If it's the answer in several places, the smallest left turn is the one that's reported.
+  claim if result is :passed(found) {
+    every place: Placement {
+      if leeway.permits(place) and is_same(answer, place, drawing) {
+        found.turn.degrees <= place.turn.degrees
+      }
+    }
+  }
+
   // A failing drawing comes with at least one piece.
   claim if result is :failed(difference) { difference.missing.size + difference.extra.size > 0 }
 
@@ -74,6 +83,20 @@ pub proof fn order_direction_and_repeats_never_matter(
 pub spec fn has_either_way(strokes: [Stroke], stroke: Stroke) -> Bool {
   any other in strokes {
     other == stroke or (other.from == stroke.to and other.to == stroke.from)
+  }
+}
+
+// A child who adds the missing pieces and rubs out the extra ones passes, however it's drawn.
+pub proof fn mending_passes(answer: [Stroke], leeway: Leeway, drawing: [Stroke], mended: [Stroke]) {
+  claim if mark(answer, leeway, drawing) is :failed(pieces) and is_mended(drawing, pieces, mended) {
+    mark(answer, leeway, mended) is :passed(_)
+  }
+}
+
+pub spec fn is_mended(drawing: [Stroke], pieces: Difference, mended: [Stroke]) -> Bool {
+  every edge: Edge {
+    draws(mended, edge)
+      == ((draws(drawing, edge) or covers(pieces.missing, edge)) and not covers(pieces.extra, edge))
   }
 }
 

@@ -83,9 +83,17 @@ pub spec fn Placement.fits(self, answer: [Stroke], drawn: Ink) -> Bool {
   every edge: Edge { @draws(answer, edge) == covers(drawn.runs, edge) }
 }
 
-// Finds a permitted placement in which the answer is exactly what was drawn.
+// Finds a permitted placement in which the answer is exactly what was drawn, by the least turn.
 pub fn exact(answer: [Stroke], leeway: Leeway, drawn: Ink) -> Placement? {
   claim if result is some(found) { leeway.permits(found) and found.fits(answer, drawn) }
+  claim if result is some(found) {
+    every other: Placement {
+      if leeway.permits(other) and other.fits(answer, drawn) {
+        found.turn.degrees <= other.turn.degrees
+      }
+    }
+  }
+
   claim if result is none {
     every other: Placement { not (leeway.permits(other) and other.fits(answer, drawn)) }
   }
