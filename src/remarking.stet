@@ -3,7 +3,7 @@ import json { Json }
 import ./exercises { Exercise }
 import ./grid { Stroke }
 import ./marking { Mark }
-import ./old_checker { OldChecker }
+import ./old_checker { BadMoves, OldChecker }
 
 // The school's records may have other fields, which are ignored.
 pub data Submission is Json { pupil: Text, exercise: Text, moves: Text }
@@ -27,6 +27,18 @@ pub fn Results.add(edit self, by_name: Map<Text, Exercise>, line: Int, source: [
   claim @rows.size + @skipped.size == old @rows.size + old @skipped.size + 1
   claim (old @rows).is_prefix_of(@rows) and (old @skipped).is_prefix_of(@skipped)
 
+  // A submission to a known exercise is marked against that exercise, and only other lines are
+  // skipped. Either way, it keeps its own line's number.
+  claim if json.decode_strict<Submission>(source, ignores_unknown_names: true) returns work
+      and by_name.get(work.exercise) is some(named) {
+    @rows.get(old @rows.size) is some(row)
+      and row.line == line
+      and row.submission == work
+      and is_outcome(named, work.moves, row.outcome)
+  } else {
+    @skipped.get(old @skipped.size) is some(skipped) and skipped.line == line
+  }
+
   submission = json.decode_strict<Submission>(source, ignores_unknown_names: true) catch e {
     return @skipped.push(Skipped { line, reason: "{e}" })
   }
@@ -40,7 +52,20 @@ pub fn Results.add(edit self, by_name: Map<Text, Exercise>, line: Int, source: [
   @rows.push(Row { line, submission, outcome })
 }
 
+// Whether both marks are for these moves and this exercise. Work goes unmarked only if the old
+// tracer refused it.
+pub spec fn is_outcome(exercise: Exercise, moves: Str, outcome: Outcome) -> Bool {
+  match outcome {
+    :not_run(reason) => OldChecker.trace_moves(moves) failed BadMoves { reason }
+    :marked(marked) => OldChecker.trace_moves(moves) returned marked.drawing
+      and OldChecker.accepts(exercise.answer_moves, moves) returned marked.passed_before
+      and marked.mark == marking.mark(exercise.answer, exercise.leeway, marked.drawing)
+  }
+}
+
 fn remark(exercise: Exercise, moves: Str) -> Outcome {
+  claim is_outcome(exercise, moves, result)
+
   drawing = OldChecker.trace_moves(moves) catch e { return :not_run(e.reason) }
   passed_before = OldChecker.accepts(exercise.answer_moves, moves) catch _ {
     panic("the old checker refused moves that it had just traced")
