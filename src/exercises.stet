@@ -26,9 +26,21 @@ pub fn Problem.message(self) -> Text {
 // Returns the exercises by name. An unknown field is refused, since a misspelled `may_shift` would
 // quietly fail children who deserve to pass.
 pub fn read_all(source: [u8]) -> Map<Text, Exercise> {
+  // Each name leads to its own entry's answer and permissions, and there are no other names.
+  claim if succeeds and json.decode_strict<List<Entry>>(source) returns listed {
+    result.size == listed.size and every entry in listed {
+      result.get(entry.name) is some(exercise) and entry.describes(exercise)
+    }
+  }
+
   entries = json.decode_strict<List<Entry>>(source) catch e { fail Problem.bad_json(e) }
   var by_name = Map<Text, Exercise>()
-  for entry in entries {
+  for at, entry in entries {
+    invariant by_name.size == at
+    invariant every earlier in entries[..at] {
+      by_name.get(earlier.name) is some(exercise) and earlier.describes(exercise)
+    }
+
     if by_name.has(entry.name) { fail Problem.repeated(entry.name) }
     answer = OldChecker.trace_moves(entry.answer) catch e {
       fail Problem.bad_answer(entry.name, e.reason)
@@ -40,4 +52,11 @@ pub fn read_all(source: [u8]) -> Map<Text, Exercise> {
   }
 
   by_name
+}
+
+spec fn Entry.describes(self, exercise: Exercise) -> Bool {
+  exercise.answer_moves == @answer
+    and OldChecker.trace_moves(@answer) returned exercise.answer
+    and exercise.leeway.may_shift == @may_shift
+    and every turn: Turn { exercise.leeway.turns.has(turn) == @turns.has(turn.degrees) }
 }
