@@ -1,5 +1,6 @@
 // These tests run the real main, and the real Python module, on a simulated machine.
 import server/scenarios { CommandResult, check_all_or_nothing, read_file, run_command, write_file }
+import ./reading { between }
 
 const sample_exercises: [u8] = embed "../sample/exercises.json"
 const sample_submissions: [u8] = embed "../sample/submissions.jsonl"
@@ -123,5 +124,86 @@ test "whatever fails, the report is the old one or the new one" with scenarios {
   with_tool(() => {
     write_file("page", "last term's report")
     check_all_or_nothing("exercises work --report page")
+  })
+}
+
+// The same moves get other marks in each exercise, so work can't be sent to the wrong one unseen.
+const two_exercises = `
+  [{"name": "dash", "answer": "forward 2"},
+   {"name": "Dash", "answer": "left 90 forward 2", "turns": [270]}]
+  `
+
+table Work     | exercise: Str | moves: Str            | marks: Str  | section: Str {
+  exact        | "dash"        | "forward 2"           | "pass pass" | "Still passes"
+  other_exact  | "Dash"        | "left 90 forward 2"   | "pass pass" | "Still passes"
+  split        | "dash"        | "forward 1 forward 1" | "fail pass" | "Now passes"
+  turned       | "Dash"        | "forward 2"           | "fail pass" | "Now passes"
+  wrong_turn   | "dash"        | "left 90 forward 2"   | "fail fail" | "Still fails"
+  nothing      | "Dash"        | ""                    | "fail fail" | "Still fails"
+  misspelled   | "dash"        | "hop"                 | "- -"       | "Not marked"
+  off_the_grid | "Dash"        | "back 9999999999"     | "- -"       | "Not marked"
+}
+
+type Line = work(Work) | blank | spaces | cut_short | not_text | unknown_exercise
+
+// Every line has the same pupil, so only its number tells it apart.
+fn Line.source(self) -> List<u8> {
+  match self {
+    :work(work) => submission(work.exercise, work.moves)
+    :blank => []
+    :spaces => concat([" \t"])
+    :cut_short => copy submission("dash", "forward 2")[..20]
+    :not_text => [0xff, 0]
+    :unknown_exercise => submission("DASH", "forward 2")
+  }
+}
+
+fn submission(exercise: Str, moves: Str) -> List<u8> {
+  concat(["\{\"pupil\": \"Ann\", \"exercise\": \"{exercise}\", \"moves\": \"{moves}\"}"])
+}
+
+test "each line of an archive is accounted for, once and under its own number" (
+  lines: List<Line>,
+  is_from_windows: Bool,
+  has_last_newline: Bool,
+) with scenarios {
+  var rows = List<Text>(), skipped = List<Text>(), cards = List<(Text, Text)>()
+  for at, line in lines {
+    match line {
+      :work(work) => {
+        rows.push("{at + 1} Ann {work.exercise} {work.marks}")
+        cards.push((work.section, "Ann <small>{work.exercise}, line {at + 1}"))
+      }
+      :blank | :spaces => {}
+      :cut_short | :not_text | :unknown_exercise => skipped.push("{at + 1}")
+    }
+  }
+
+  newline = concat([if is_from_windows { "\r\n" } else { "\n" }])
+  var archive = concat([if is_from_windows { "\u{feff}" } else { "" }])
+  archive.append(lines.map(line => line.source()).join(newline))
+  if has_last_newline { archive.append(newline) }
+
+  with_tool(() => {
+    write_file("exercises", two_exercises)
+    write_file("work", archive)
+    ran = run_command("exercises work --report page")
+    expect ran.exit_code == if skipped.is_empty() { 0 } else { 1 }
+    expect between(ran.stderr, "skipped line ", ":") == skipped
+    expect between(saved_report(), "Skipped line ", ":") == skipped
+
+    (printed, some(totals)) = ran.stdout.cut_text("\n\n") else panic("there are no totals")
+    expect printed.lines()[1..].map(row => row.words().list()[..5].join(" ")) == rows
+
+    var sections = List<(Text, List<Text>)>()
+    for title in ["Now fails", "Still fails", "Not marked", "Now passes", "Still passes"] {
+      headings = cards.filter(card => card.0 == title).map(card => card.1)
+      expect totals.contains("{title}: {headings.size}.")
+      if not headings.is_empty() { sections.push((title, headings)) }
+    }
+
+    expect sections == between(saved_report(), "<h2>", "</section>").map(section => {
+      (copy section.cut('<').0, between(section, "<h3>", "</small>"))
+    })
   })
 }

@@ -1,5 +1,6 @@
 import ./placement { Leeway }
 import ./sketches
+import ./summary
 
 fn exercise(answer_moves: Str, leeway: Leeway = Leeway {}) -> Exercise {
   Exercise { answer_moves, answer: OldChecker.trace_moves(answer_moves), leeway }
@@ -58,4 +59,13 @@ test "what the real old checker accepts still passes" (
   expect remark(task, spelled(answer, true)).change() == :still_passes
   expect remark(task, spelled(answer + more, true)).change() != :now_fails
   expect remark(task, spelled(more, true)).change() != :now_fails
+}
+
+test "if the old checker ever accepts a wrong drawing, the teacher is told" {
+  by_name: Map<Text, Exercise> = Map.of_pairs([("dash", exercise("forward 2"))])
+  var results = Results.new()
+  OldChecker.accepts.answer_next(true)
+  results.add(by_name, 1, `{"pupil": "Ann", "exercise": "dash", "moves": "forward 1"}`)
+  expect summary.totals(results)
+    == "Still passes: 0. Now passes: 0. Still fails: 0. Now fails: 1. Not marked: 0."
 }

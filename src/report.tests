@@ -4,6 +4,7 @@ import ./exercises { Exercise }
 import ./grid { Stroke }
 import ./old_checker { OldChecker }
 import ./placement { Leeway }
+import ./reading { between }
 import ./remarking { Submission }
 import ./sketches { Scribble, moves_for, steps_of, stroke, strokes_of }
 
@@ -14,11 +15,6 @@ fn page_for(answer: [Stroke], leeway: Leeway, drawing: [Stroke]) -> Text {
   var results = Results.new()
   results.add(Map.of_pairs([("task", task)]), 1, json.encode(work))
   page(results).into_text()
-}
-
-// Returns each stretch of the text that follows `start`, up to the next `end`.
-fn between(text: Str, start: Str, end: Str) -> List<Text> {
-  text.split_text(start).list()[1..].map(rest => rest.cut_text(end).0)
 }
 
 fn numbers(text: Str) -> List<F64> {

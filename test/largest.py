@@ -49,6 +49,7 @@ rows, _ = run(
         ("stairs", stairs * 25_000 + "forward 1"),
         ("wide", "left 90 " + wide),
         ("wide", wide + " left 90 forward 1"),
+        ("wide", "repeat 1 [" * 200_000 + "]" * 200_000),
         ("wide", stairs * 25_000),
     ],
 )
@@ -59,6 +60,7 @@ assert rows == [
     "- - the program makes more than 100,000 moves",
     "fail pass allowing a 90° left turn",
     "fail fail 1 extra piece",
+    "- - the program makes more than 100,000 moves",
     # The best that one straight line can do is to cover a riser, which is two steps long.
     "fail fail 1 missing piece, 49,999 extra pieces, "
     "allowing a 90° left turn and a shift of (1, 1000000000)",
