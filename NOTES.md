@@ -10,6 +10,11 @@
 - **What is a turn?** Here it's a quarter, half or three-quarter turn, since no other maps the grid
   onto itself. Unless shifts are allowed too, it's about the pen's starting point. A mirror image
   or a different size never counts as the same drawing.
+- **Does the tie rule have to hold for huge failing drawings?** Knowing that no smaller turn fits as
+  well means searching every shift, which is too slow for thousands of lines. So that's done while
+  the answer's straight lines times the drawing's come to at most 10,000, such as 100 each. Beyond
+  that only likely shifts are compared, and a closer place or a smaller turn may be overlooked. It
+  never affects who passes, or whether the pieces are true.
 
 ## Rules that must always hold
 1. The order of my strokes, their direction and going over a line again never change my mark.
@@ -24,7 +29,9 @@
 ## Other rules that a user would notice
 - A move of no length draws nothing for the new mark, though the old checker counts it as a segment.
 - A blank model answer is allowed, and only a blank page matches it.
-- Where several placements fit equally well, the smallest left turn is the one that's reported.
+- A failing drawing is compared with the answer in the permitted place that leaves the fewest steps
+  missing. Where several placements fit equally well, the smallest left turn is the one that's
+  reported. For huge failing drawings, see the open question above.
 - Commands may be in either case, a distance or an angle may be negative, and a number has at most
   ten digits. Each time around a `repeat` counts as a move.
 - A pupil's attempts are marked one by one, and are told apart by their line numbers.

@@ -1,12 +1,14 @@
 // Chooses where to lay the answer over a failing drawing, so that its pieces show the child's slip
-// and not the shift or turn. It's a search among likely places, and never decides who passes.
+// and not the shift or turn. It never decides who passes.
 import ./grid { Shift, Stroke }
 import ./ink { Ink, Run }
+import ./overlap
 import ./placement { Leeway, Placement, Turn }
 
 // These keep a huge scribble quick. Raising them can only find a closer place.
 const voting_runs = 64
 const shifts_to_try = 32
+const most_pairs_to_search = 10_000  // With more pairs of runs, only the likely shifts are tried.
 
 // The answer's length is the same in every place, so less that's missing is also less that's extra.
 // A tie goes to the place that's tried first, so the answer isn't moved for nothing.
@@ -24,6 +26,15 @@ pub fn place(answer: [Stroke], leeway: Leeway, drawn: Ink) -> Placement {
       if missing < least_missing {
         best = Placement { turn, shift }
         least_missing = missing
+      }
+    }
+
+    // A shift that was overlooked here would lose a tie to a larger turn.
+    if leeway.may_shift and turned.runs.size * drawn.runs.size <= most_pairs_to_search {
+      to_beat = turned.runs.sum(run => run.steps()) - least_missing
+      if overlap.best_shift(turned, drawn, to_beat) is some(shift) {
+        best = Placement { turn, shift }
+        least_missing = missing_steps(turned.shifted(shift), drawn)
       }
     }
   }

@@ -39,3 +39,14 @@ test "one forgotten stroke is never made to look worse" (
   found = place(answer, anywhere(), drawn)
   expect missing_steps(found.ink(answer), drawn) <= missing_steps(intended.ink(answer), drawn)
 }
+
+test "a tie still goes to the smaller turn when each drawing has 100 lines" {
+  // The added dashes are diagonal in the answer and level in the drawing, so they help neither
+  // turn.
+  answer = [stroke(0, 0, 6, 0), stroke(4, 0, 4, -2)]
+    + List.filled_by(98, i => stroke(100 + 3 * i, 0, 101 + 3 * i, 1))
+  drawing = [stroke(0, 0, 1, 0), stroke(1, 0, 1, 5), stroke(1, 4, -2, 4)]
+    + List.filled_by(97, i => stroke(100, 9 * i, 101, 9 * i))
+  expect place(answer, Leeway { may_shift: true, turns: [:quarter] }, Ink.of(drawing))
+    == Placement { shift: Shift { right: -3, up: 4 } }
+}

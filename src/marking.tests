@@ -1,6 +1,8 @@
 import ./grid { Shift }
 import ./placement { Turn }
-import ./sketches { Scribble, Small, Step, step, steps_along, steps_of, stroke, strokes_of }
+import ./sketches {
+  Scribble, Small, Step, most_shared, step, steps_along, steps_of, stroke, strokes_of,
+}
 
 fn square() -> List<Stroke> {
   [stroke(0, 0, 2, 0), stroke(2, 0, 2, 2), stroke(2, 2, 0, 2), stroke(0, 2, 0, 0)]
@@ -95,5 +97,47 @@ test "marks and pieces match the model" (
       expect steps_along(difference.extra) == drawn.difference(wanted)
       expect model_passes(steps_of(answer), leeway, wanted)
     }
+  }
+}
+
+test "a failing drawing isn't turned when a shift fits as well" {
+  answer = [stroke(0, 0, 6, 0), stroke(6, 0, 4, 0), stroke(4, 0, 4, -2)]
+  drawing = [stroke(0, 0, 1, 0), stroke(1, 0, 1, 5), stroke(1, 5, 1, 4), stroke(1, 4, -2, 4)]
+  :failed(difference) =
+    mark(answer, Leeway { may_shift: true, turns: [:quarter] }, drawing) else panic("it passed")
+  expect difference.placement == Placement { shift: Shift { right: -3, up: 4 } }
+  expect steps_along(difference.missing).size == 3
+}
+
+// Returns the least turn that leaves the fewest steps missing, and how many that is.
+fn model_closest(answer: Set<Step>, leeway: Leeway, drawn: Set<Step>) -> (Turn, Int) {
+  fits = (leeway.turns + [Turn.unturned]).map(turn => {
+    turned = placed(answer, Placement { turn })
+    shared = if leeway.may_shift {
+      most_shared(turned, drawn)
+    } else {
+      turned.intersection(drawn).size
+    }
+
+    (turn, answer.size - shared)
+  })
+
+  fits.min_by(((turn, missing)) => (missing, turn.degrees)) else panic("there's always one turn")
+}
+
+test "the closest place is reported, and in a tie, the smallest left turn" (
+  wanted: List<Scribble>,
+  scribbles: List<Scribble>,
+  turns: List<Turn>,
+) {
+  answer = strokes_of(wanted)
+  drawing = strokes_of(scribbles)
+  for leeway in [Leeway { turns }, Leeway { may_shift: true, turns }] {
+    reported = match mark(answer, leeway, drawing) {
+      :passed(place) => (place.turn, 0)
+      :failed(difference) => (difference.placement.turn, steps_along(difference.missing).size)
+    }
+
+    expect reported == model_closest(steps_of(answer), leeway, steps_of(drawing))
   }
 }

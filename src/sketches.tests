@@ -46,6 +46,19 @@ pub fn steps_along(runs: [Run]) -> Set<Step> {
   }))
 }
 
+// Returns the most steps that any shift of `wanted` has in common with `drawn`.
+pub fn most_shared(wanted: Set<Step>, drawn: Set<Step>) -> Int {
+  var by_shift = Map<(Int, Int), Int>()
+  for a in wanted {
+    for b in drawn {
+      shift = (b.x1 - a.x1, b.y1 - a.y1)
+      if shift == (b.x2 - a.x2, b.y2 - a.y2) { by_shift.increment(shift) }
+    }
+  }
+
+  by_shift.values().max() else 0
+}
+
 // Returns moves that draw just these strokes. The pen faces right again after each one.
 pub fn moves_for(strokes: [Stroke]) -> Text {
   var moves = "", at = Point { x: 0, y: 0 }

@@ -3,6 +3,7 @@
 
 import json
 import os
+import random
 import re
 import subprocess
 
@@ -65,6 +66,20 @@ assert rows == [
     "fail fail 1 missing piece, 49,999 extra pieces, "
     "allowing a 90° left turn and a shift of (1, 1000000000)",
 ], rows
+
+
+# The slowest search for a shift: 100 lines each, half of them upright, and no two shifts alike.
+def scattered(seed):
+    rng = random.Random(seed)
+    hops = [rng.randrange(10**6) for _ in range(200)]
+    return " ".join(
+        f"penup forward {ahead} left 90 forward {aside} pendown forward 5"
+        for ahead, aside in zip(hops[::2], hops[1::2])
+    )
+
+
+rows, _ = run([exercise("dashes", scattered(1))], [("dashes", scattered(2))])
+assert rows[0].startswith("fail fail "), rows
 
 square = "repeat 4 [forward 4 left 90]"
 attempts = [square, "repeat 4 [back 4 left 90]", "repeat 3 [forward 4 right 90]", "hop"]

@@ -1,0 +1,111 @@
+// Finds the shift that lays the most of one ink over another, out of all the shifts that there are.
+//
+// The shifts that bring two parallel runs onto one line lie along a grid line themselves, which is
+// called a track here. A shift is on at most one track for each axis, and its overlap is the sum of
+// theirs. So the best one is either at a track's peak, or where two tracks cross.
+import ./grid { Axis, Shift }
+import ./ink { Ink }
+
+// From this position on a track to the next bend, the overlap changes by `slope` with each step.
+data Bend { at: Int, overlap: Int = 0, slope: Int }
+
+data Track { offset: Int, bends: List<Bend>, peak: Bend }
+
+// Each change is a position, and what's added to the slope there.
+fn Track.of(offset: Int, take changes: List<(Int, Int)>) -> Track {
+  changes.sort_by_int(change => change.0)
+  var bends = List<Bend>(), bend = Bend { at: 0, slope: 0 }, peak = bend
+  for (at, change) in changes {
+    bend = Bend { at, overlap: bend.overlap_at(at), slope: bend.slope + change }
+    if bend.overlap > peak.overlap { peak = bend }
+    bends.push(bend)
+  }
+
+  Track { offset, bends, peak }
+}
+
+fn Bend.overlap_at(self, position: Int) -> Int { @overlap + @slope * (position - @at) }
+
+fn Track.overlap_at(self, position: Int) -> Int {
+  bend = @bends[..@bends.partition_point(each => each.at <= position)].last() else return 0
+  bend.overlap_at(position)
+}
+
+// All the tracks of one axis, by their offsets. Those with the highest peaks come first.
+data Bundle { axis: Axis, tracks: Map<Int, Track>, highest: Int }
+
+fn Bundle.of(axis: Axis, wanted: Ink, drawn: Ink) -> Bundle {
+  var by_offset = Map<Int, List<(Int, Int)>>()
+  targets = drawn.runs.filter(target => target.axis == axis)
+  for run in wanted.runs {
+    if run.axis != axis { continue }
+
+    // As a run slides past its target, their overlap grows, holds and shrinks again.
+    for target in targets {
+      by_offset.get_or_insert(target.offset - run.offset, []).extend([
+        (target.from - run.to, 1),
+        (target.from - run.from, -1),
+        (target.to - run.to, -1),
+        (target.to - run.from, 1),
+      ])
+    }
+  }
+
+  var ranked = by_offset.map((offset, changes) => Track.of(offset, changes))
+  ranked.sort_by_int(track => -track.peak.overlap)
+  highest = ranked.first()?.peak.overlap else 0
+  Bundle { axis, tracks: Map.of(ranked, track => (track.offset, track)), highest }
+}
+
+fn Bundle.overlap(self, shift: Shift) -> Int {
+  track = @tracks.get(@axis.offset(shift.right, shift.up)) else return 0
+  track.overlap_at(@axis.position(shift.right, shift.up))
+}
+
+// Returns the position on the first line. Two diagonals may cross in the middle of a square, and
+// this then gives a corner of that square, which does no harm to try.
+fn crossing(axis: Axis, offset: Int, other_axis: Axis, other_offset: Int) -> Int {
+  (x, y) = axis.point(offset, 0)
+  (dx, dy) = axis.point(0, 1)
+  (other_offset - other_axis.offset(x, y)) / other_axis.offset(dx, dy)
+}
+
+data Best { shift: Shift?, overlap: Int }
+
+fn Best.consider(edit self, bundles: [Bundle], point: (Int, Int)) {
+  shift = Shift { right: point.0, up: point.1 }
+  overlap = bundles.sum(bundle => bundle.overlap(shift))
+  if overlap > @overlap { self = Best { shift, overlap } }
+}
+
+fn length_along(axis: Axis, page: Ink) -> Int {
+  page.runs.sum(run => if run.axis == axis { run.steps() } else { 0 })
+}
+
+// Returns none unless some shift overlaps more than `to_beat` steps. At worst, the work grows with
+// the square of the number of pairs of runs.
+pub fn best_shift(wanted: Ink, drawn: Ink, to_beat: Int) -> Shift? {
+  at_most = Axis.all.sum(axis => min(length_along(axis, wanted), length_along(axis, drawn)))
+  if at_most <= to_beat { return none }
+
+  bundles = Axis.all.map(axis => Bundle.of(axis, wanted, drawn))
+  var best = Best { shift: none, overlap: to_beat }
+  for first, Bundle { axis, tracks, .. } in bundles {
+    for offset, track in tracks {
+      best.consider(bundles, axis.point(offset, track.peak.at))
+
+      // A crossing is reached from its first two axes, so only later ones can add to its overlap.
+      for second in first + 1..bundles.size {
+        from_later = bundles[second + 1..].sum(later => later.highest)
+        for other_offset, other in bundles[second].tracks {
+          needed = best.overlap - other.peak.overlap - from_later
+          if track.peak.overlap <= needed { break }
+          at = crossing(axis, offset, bundles[second].axis, other_offset)
+          if track.overlap_at(at) > needed { best.consider(bundles, axis.point(offset, at)) }
+        }
+      }
+    }
+  }
+
+  best.shift
+}
