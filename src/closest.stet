@@ -11,35 +11,70 @@ const shifts_to_try = 32
 const most_pairs_to_search = 10_000  // With more pairs of runs, only the likely shifts are tried.
 
 // The answer's length is the same in every place, so less that's missing is also less that's extra.
-// A tie goes to the place that's tried first, so the answer isn't moved for nothing.
 pub fn place(answer: [Stroke], leeway: Leeway, drawn: Ink) -> Placement {
   claim leeway.permits(result)
 
-  var best = Placement {}, least_missing = missing_steps(best.ink(answer), drawn)
-  for turn in Turn.all {
-    if not leeway.permits_turn(turn) { continue }
-    turned = turn.ink(answer)
-    var shifts: List<Shift> = [Shift {}]
-    if leeway.may_shift { shifts.append(likely_shifts(turned, drawn)) }
-    for shift in shifts {
-      missing = missing_steps(turned.shifted(shift), drawn)
-      if missing < least_missing {
-        best = Placement { turn, shift }
-        least_missing = missing
-      }
-    }
-
-    // A shift that was overlooked here would lose a tie to a larger turn.
-    if leeway.may_shift and turned.runs.size * drawn.runs.size <= most_pairs_to_search {
-      to_beat = turned.runs.sum(run => run.steps()) - least_missing
-      if overlap.best_shift(turned, drawn, to_beat) is some(shift) {
-        best = Placement { turn, shift }
-        least_missing = missing_steps(turned.shifted(shift), drawn)
-      }
+  // No permitted turn fits better without a shift, and no smaller one fits as well.
+  claim every turn: Turn {
+    if leeway.permits(Placement { turn }) and missing_at(result, answer, drawn) returns missing {
+      is_preferred(result.turn, missing, turn, answer, drawn)
     }
   }
 
-  best
+  var best = Best { place: Placement {}, missing: missing_at(Placement {}, answer, drawn) }
+  for at, turn in Turn.all {
+    invariant leeway.permits(best.place)
+    invariant if missing_at(best.place, answer, drawn) returns missing { missing == best.missing }
+    invariant best.place.turn is :unturned or Int(best.place.turn) < at
+    invariant every earlier in Turn.all[..at] {
+      if leeway.permits_turn(earlier) {
+        is_preferred(best.place.turn, best.missing, earlier, answer, drawn)
+      }
+    }
+
+    if leeway.permits_turn(turn) { best.consider_turn(turn, answer, leeway.may_shift, drawn) }
+  }
+
+  best.place
+}
+
+spec fn is_preferred(turn: Turn, missing: Int, other: Turn, answer: [Stroke], drawn: Ink) -> Bool {
+  if missing_at(Placement { turn: other }, answer, drawn) returns others {
+    missing < others or (missing == others and turn.degrees <= other.degrees)
+  }
+}
+
+fn missing_at(where_laid: Placement, answer: [Stroke], drawn: Ink) -> Int {
+  missing_steps(where_laid.ink(answer), drawn)
+}
+
+data Best { place: Placement, missing: Int }
+
+fn Best.consider_turn(edit self, turn: Turn, answer: [Stroke], may_shift: Bool, drawn: Ink) {
+  claim if missing_at(Placement { turn }, answer, drawn) returns unshifted { @missing <= unshifted }
+  claim self == old self
+    or (@missing < old @missing and @place.turn == turn and (may_shift or @place.shift == Shift {}))
+  claim if self != old self and missing_at(@place, answer, drawn) returns missing {
+    missing == @missing
+  }
+
+  turned = turn.ink(answer)
+  @consider(Placement { turn }, turned, drawn)
+  if not may_shift { return }
+  for shift in likely_shifts(turned, drawn) { @consider(Placement { turn, shift }, turned, drawn) }
+
+  // A shift that was overlooked here would lose a tie to a larger turn.
+  if turned.runs.size * drawn.runs.size > most_pairs_to_search { return }
+  to_beat = turned.runs.sum(run => run.steps()) - @missing
+  if overlap.best_shift(turned, drawn, to_beat) is some(shift) {
+    @consider(Placement { turn, shift }, turned, drawn)
+  }
+}
+
+// A tie goes to the place that's tried first, so the answer isn't moved for nothing.
+fn Best.consider(edit self, other: Placement, turned: Ink, drawn: Ink) {
+  missing = missing_steps(turned.shifted(other.shift), drawn)
+  if missing < @missing { self = Best { place: other, missing } }
 }
 
 fn missing_steps(wanted: Ink, drawn: Ink) -> Int { wanted.without(drawn).sum(run => run.steps()) }

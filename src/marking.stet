@@ -61,7 +61,9 @@ fn mark_ink(answer: [Stroke], leeway: Leeway, drawn: Ink) -> Mark {
 // any direction, retracing, and breaking a stroke into shorter ones.
 pub proof fn only_the_edges_matter(answer: [Stroke], leeway: Leeway, a: [Stroke], b: [Stroke]) {
   require every edge: Edge { draws(a, edge) == draws(b, edge) }
-  claim mark(answer, leeway, a) == mark(answer, leeway, b)
+  claim if mark(answer, leeway, a) returns first and mark(answer, leeway, b) returns second {
+    first == second
+  }
 
   ink.same_edges_make_same_ink(Ink.of(a), Ink.of(b))
 }
@@ -75,7 +77,9 @@ pub proof fn order_direction_and_repeats_never_matter(
 ) {
   require every stroke in a { has_either_way(b, stroke) }
   require every stroke in b { has_either_way(a, stroke) }
-  claim mark(answer, leeway, a) == mark(answer, leeway, b)
+  claim if mark(answer, leeway, a) returns first and mark(answer, leeway, b) returns second {
+    first == second
+  }
 
   only_the_edges_matter(answer, leeway, a, b)
 }
@@ -88,8 +92,10 @@ pub spec fn has_either_way(strokes: [Stroke], stroke: Stroke) -> Bool {
 
 // A child who adds the missing pieces and rubs out the extra ones passes, however it's drawn.
 pub proof fn mending_passes(answer: [Stroke], leeway: Leeway, drawing: [Stroke], mended: [Stroke]) {
-  claim if mark(answer, leeway, drawing) is :failed(pieces) and is_mended(drawing, pieces, mended) {
-    mark(answer, leeway, mended) is :passed(_)
+  claim if mark(answer, leeway, drawing) returns :failed(pieces)
+      and is_mended(drawing, pieces, mended)
+      and mark(answer, leeway, mended) returns given {
+    given is :passed(_)
   }
 }
 
@@ -103,7 +109,7 @@ pub spec fn is_mended(drawing: [Stroke], pieces: Difference, mended: [Stroke]) -
 // The old checker accepts just the drawings whose strokes are the answer's, one for one.
 pub proof fn exact_match_still_passes(answer: [Stroke], leeway: Leeway, drawing: [Stroke]) {
   require drawing == answer
-  claim mark(answer, leeway, drawing) is :passed(_)
+  claim if mark(answer, leeway, drawing) returns given { given is :passed(_) }
 
   prove is_same(answer, Placement {}, drawing)
 }

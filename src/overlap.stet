@@ -62,12 +62,16 @@ fn Bundle.overlap(self, shift: Shift) -> Int {
   track.overlap_at(@axis.position(shift.right, shift.up))
 }
 
-// Returns the position on the first line. Two diagonals may cross in the middle of a square, and
-// this then gives a corner of that square, which does no harm to try.
-fn crossing(axis: Axis, offset: Int, other_axis: Axis, other_offset: Int) -> Int {
-  (x, y) = axis.point(offset, 0)
-  (dx, dy) = axis.point(0, 1)
-  (other_offset - other_axis.offset(x, y)) / other_axis.offset(dx, dy)
+// Returns the position where a line meets one of a later axis. Two diagonals may cross in the
+// middle of a square, and this then gives a corner of that square, which does no harm to try.
+fn crossing(axis: Axis, offset: Int, later_axis: Axis, later_offset: Int) -> Int {
+  match (axis, later_axis) {
+    (:level, :upright) => later_offset
+    (:level, :rising) => offset - later_offset
+    (:upright, :rising) => offset + later_offset
+    (:rising, _) => (later_offset - offset) / 2
+    else => later_offset - offset
+  }
 }
 
 data Best { shift: Shift?, overlap: Int }
