@@ -30,8 +30,9 @@
 - A move of no length draws nothing for the new mark, though the old checker counts it as a segment.
 - A blank model answer is allowed, and only a blank page matches it.
 - A failing drawing is compared with the answer in the permitted place that leaves the fewest steps
-  missing. Where several placements fit equally well, the smallest left turn is the one that's
-  reported. For huge failing drawings, see the open question above.
+  missing, among those that the pen can reach.
+- Where several placements fit equally well, the smallest left turn is the one that's reported. For
+  huge failing drawings, this and the rule above have a limit, which is an open question.
 - Commands may be in either case, a distance or an angle may be negative, and a number has at most
   ten digits. Each time around a `repeat` counts as a move.
 - A pupil's attempts are marked one by one, and are told apart by their line numbers.

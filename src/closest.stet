@@ -12,7 +12,7 @@ const most_pairs_to_search = 10_000  // With more pairs of runs, only the likely
 
 // The answer's length is the same in every place, so less that's missing is also less that's extra.
 pub fn place(answer: [Stroke], leeway: Leeway, drawn: Ink) -> Placement {
-  claim leeway.permits(result)
+  claim leeway.permits(result) and result.is_on_grid(answer)
 
   // No permitted turn fits better without a shift, and no smaller one fits as well.
   claim every turn: Turn {
@@ -23,7 +23,7 @@ pub fn place(answer: [Stroke], leeway: Leeway, drawn: Ink) -> Placement {
 
   var best = Best { place: Placement {}, missing: missing_at(Placement {}, answer, drawn) }
   for at, turn in Turn.all {
-    invariant leeway.permits(best.place)
+    invariant leeway.permits(best.place) and best.place.is_on_grid(answer)
     invariant if missing_at(best.place, answer, drawn) returns missing { missing == best.missing }
     invariant best.place.turn is :unturned or Int(best.place.turn) < at
     invariant every earlier in Turn.all[..at] {
@@ -54,6 +54,7 @@ fn Best.consider_turn(edit self, turn: Turn, answer: [Stroke], may_shift: Bool, 
   claim if missing_at(Placement { turn }, answer, drawn) returns unshifted { @missing <= unshifted }
   claim self == old self
     or (@missing < old @missing and @place.turn == turn and (may_shift or @place.shift == Shift {}))
+  claim self == old self or @place.is_on_grid(answer)
   claim if self != old self and missing_at(@place, answer, drawn) returns missing {
     missing == @missing
   }
@@ -61,13 +62,18 @@ fn Best.consider_turn(edit self, turn: Turn, answer: [Stroke], may_shift: Bool, 
   turned = turn.ink(answer)
   @consider(Placement { turn }, turned, drawn)
   if not may_shift { return }
-  for shift in likely_shifts(turned, drawn) { @consider(Placement { turn, shift }, turned, drawn) }
+
+  // A missing piece that's off the grid could never be drawn.
+  room = turn.room(answer)
+  for shift in likely_shifts(turned, drawn) {
+    @consider(Placement { turn, shift: room.nearest(shift) }, turned, drawn)
+  }
 
   // A shift that was overlooked here would lose a tie to a larger turn.
   if turned.runs.size * drawn.runs.size > most_pairs_to_search { return }
   to_beat = turned.runs.sum(run => run.steps()) - @missing
-  if overlap.best_shift(turned, drawn, to_beat) is some(shift) {
-    @consider(Placement { turn, shift }, turned, drawn)
+  if overlap.best_shift(turned, drawn, room, to_beat) is some(shift) {
+    @consider(Placement { turn, shift: room.nearest(shift) }, turned, drawn)
   }
 }
 

@@ -13,6 +13,17 @@ pub data Stroke { from: Point, to: Point }
 
 pub data Shift { right: Int = 0, up: Int = 0 }
 
+// All the shifts between two corners. Not moving at all is always one of them.
+pub data Room { least: Shift, most: Shift }
+  where least.right <= 0 <= most.right and least.up <= 0 <= most.up
+
+pub fn Room.nearest(self, shift: Shift) -> Shift {
+  Shift {
+    right: shift.right.clamp(@least.right, @most.right),
+    up: shift.up.clamp(@least.up, @most.up),
+  }
+}
+
 // The four ways that a grid line can lie. A line is named by its axis and its offset, and a point
 // on it by its position.
 pub type Axis = level | upright | rising | falling
@@ -50,6 +61,14 @@ pub fn Stroke.axis(self) -> Axis {
 // shares no arithmetic with the code above.
 
 pub spec data Spot { x: Int, y: Int }
+
+pub spec fn Spot.is_on_grid(self) -> Bool {
+  -max_coordinate <= @x <= max_coordinate and -max_coordinate <= @y <= max_coordinate
+}
+
+pub spec fn Room.has(self, shift: Shift) -> Bool {
+  @least.right <= shift.right <= @most.right and @least.up <= shift.up <= @most.up
+}
 
 // One step between neighboring points, which is a square's side or diagonal. It goes from position
 // `at` on its line to the next.

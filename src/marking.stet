@@ -37,6 +37,15 @@ pub fn mark(answer: [Stroke], leeway: Leeway, drawing: [Stroke]) -> Mark {
     }
   }
 
+  // The pen can reach every missing piece.
+  claim if result is :failed(difference) {
+    every edge: Edge {
+      if covers(difference.missing, edge) {
+        edge.spot(edge.at).is_on_grid() and edge.spot(edge.at + 1).is_on_grid()
+      }
+    }
+  }
+
   mark_ink(answer, leeway, Ink.of(drawing))
 }
 

@@ -1,27 +1,46 @@
-// Finds the shift that lays the most of one ink over another, out of all the shifts that there are.
+// Finds the shift that lays the most of one ink over another, out of all that there's room for.
 //
 // The shifts that bring two parallel runs onto one line lie along a grid line themselves, which is
 // called a track here. A shift is on at most one track for each axis, and its overlap is the sum of
 // theirs. So the best one is either at a track's peak, or where two tracks cross.
-import ./grid { Axis, Shift }
+import ./grid { Axis, Room, Shift }
 import ./ink { Ink }
 
 // From this position on a track to the next bend, the overlap changes by `slope` with each step.
 data Bend { at: Int, overlap: Int = 0, slope: Int }
 
+// The peak is the best of the positions that there's room for.
 data Track { offset: Int, bends: List<Bend>, peak: Bend }
 
 // Each change is a position, and what's added to the slope there.
-fn Track.of(offset: Int, take changes: List<(Int, Int)>) -> Track {
+fn Track.of(axis: Axis, offset: Int, room: Room, take changes: List<(Int, Int)>) -> Track {
+  (first, last) = span(axis, offset, room)
   changes.sort_by_int(change => change.0)
   var bends = List<Bend>(), bend = Bend { at: 0, slope: 0 }, peak = bend
   for (at, change) in changes {
+    // Since the last bend, the overlap has been highest at one end of what there's room for.
+    (from, to) = (max(bend.at, first), min(at, last))
+    end = if bend.slope > 0 { to } else { from }
+    if from <= to and bend.overlap_at(end) > peak.overlap {
+      peak = Bend { ..bend, at: end, overlap: bend.overlap_at(end) }
+    }
+
     bend = Bend { at, overlap: bend.overlap_at(at), slope: bend.slope + change }
-    if bend.overlap > peak.overlap { peak = bend }
     bends.push(bend)
   }
 
   Track { offset, bends, peak }
+}
+
+// Returns the first and last positions of a line as it passes through the room.
+fn span(axis: Axis, offset: Int, room: Room) -> (Int, Int) {
+  Room { least, most } = room
+  match axis {
+    :level => (least.right, most.right)
+    :upright => (least.up, most.up)
+    :rising => (max(least.right, least.up - offset), min(most.right, most.up - offset))
+    :falling => (max(least.right, offset - most.up), min(most.right, offset - least.up))
+  }
 }
 
 fn Bend.overlap_at(self, position: Int) -> Int { @overlap + @slope * (position - @at) }
@@ -34,7 +53,7 @@ fn Track.overlap_at(self, position: Int) -> Int {
 // All the tracks of one axis, by their offsets. Those with the highest peaks come first.
 data Bundle { axis: Axis, tracks: Map<Int, Track>, highest: Int }
 
-fn Bundle.of(axis: Axis, wanted: Ink, drawn: Ink) -> Bundle {
+fn Bundle.of(axis: Axis, wanted: Ink, drawn: Ink, room: Room) -> Bundle {
   var by_offset = Map<Int, List<(Int, Int)>>()
   targets = drawn.runs.filter(target => target.axis == axis)
   for run in wanted.runs {
@@ -51,7 +70,7 @@ fn Bundle.of(axis: Axis, wanted: Ink, drawn: Ink) -> Bundle {
     }
   }
 
-  var ranked = by_offset.map((offset, changes) => Track.of(offset, changes))
+  var ranked = by_offset.map((offset, changes) => Track.of(axis, offset, room, changes))
   ranked.sort_by_int(track => -track.peak.overlap)
   highest = ranked.first()?.peak.overlap else 0
   Bundle { axis, tracks: Map.of(ranked, track => (track.offset, track)), highest }
@@ -74,12 +93,12 @@ fn crossing(axis: Axis, offset: Int, later_axis: Axis, later_offset: Int) -> Int
   }
 }
 
-data Best { shift: Shift?, overlap: Int }
+data Best { room: Room, shift: Shift?, overlap: Int }
 
 fn Best.consider(edit self, bundles: [Bundle], point: (Int, Int)) {
-  shift = Shift { right: point.0, up: point.1 }
+  shift = @room.nearest(Shift { right: point.0, up: point.1 })
   overlap = bundles.sum(bundle => bundle.overlap(shift))
-  if overlap > @overlap { self = Best { shift, overlap } }
+  if overlap > @overlap { self = Best { ..self, shift, overlap } }
 }
 
 fn length_along(axis: Axis, page: Ink) -> Int {
@@ -88,12 +107,12 @@ fn length_along(axis: Axis, page: Ink) -> Int {
 
 // Returns none unless some shift overlaps more than `to_beat` steps. At worst, the work grows with
 // the square of the number of pairs of runs.
-pub fn best_shift(wanted: Ink, drawn: Ink, to_beat: Int) -> Shift? {
+pub fn best_shift(wanted: Ink, drawn: Ink, room: Room, to_beat: Int) -> Shift? {
   at_most = Axis.all.sum(axis => min(length_along(axis, wanted), length_along(axis, drawn)))
   if at_most <= to_beat { return none }
 
-  bundles = Axis.all.map(axis => Bundle.of(axis, wanted, drawn))
-  var best = Best { shift: none, overlap: to_beat }
+  bundles = Axis.all.map(axis => Bundle.of(axis, wanted, drawn, room))
+  var best = Best { room, shift: none, overlap: to_beat }
   for first, Bundle { axis, tracks, .. } in bundles {
     for offset, track in tracks {
       best.consider(bundles, axis.point(offset, track.peak.at))

@@ -1,18 +1,25 @@
 import ./grid { Stroke }
-import ./sketches { Scribble, most_shared, steps_along, steps_of, stroke, strokes_of }
+import ./sketches {
+  Scribble, Steps, enlarged, most_shared, steps_along, steps_of, stroke, strokes_of,
+}
 
 fn shared_steps(wanted: Ink, shift: Shift, drawn: Ink) -> Int {
   steps_along(wanted.shifted(shift).runs).intersection(steps_along(drawn.runs)).size
+}
+
+fn anywhere() -> Room {
+  far = 2 * grid.max_coordinate
+  Room { least: Shift { right: -far, up: -far }, most: Shift { right: far, up: far } }
 }
 
 // The search has to find the best shift with nothing to go on, and when only the best will do.
 fn expect_best_is_found(a: [Stroke], b: [Stroke]) {
   (wanted, drawn) = (Ink.of(a), Ink.of(b))
   most = most_shared(steps_of(a), steps_of(b))
-  expect best_shift(wanted, drawn, most) is none
+  expect best_shift(wanted, drawn, anywhere(), most) is none
   if most == 0 { return }
   for to_beat in [0, most - 1] {
-    expect best_shift(wanted, drawn, to_beat) is some(shift)
+    expect best_shift(wanted, drawn, anywhere(), to_beat) is some(shift)
       and shared_steps(wanted, shift, drawn) == most
   }
 }
@@ -36,13 +43,32 @@ test "a drawing as wide as the grid is searched like a small one" (
   a: List<Scribble>,
   b: List<Scribble>,
 ) {
-  scale = grid.max_coordinate / 7  // A scribble stays within 7 squares of the start.
-  [wanted, drawn] = [a, b].map(scribbles => Ink.of(strokes_of(scribbles).map(s => {
-    stroke(s.from.x * scale, s.from.y * scale, s.to.x * scale, s.to.y * scale)
-  }))) else panic("there are two")
+  (wanted, drawn) = (Ink.of(enlarged(strokes_of(a))), Ink.of(enlarged(strokes_of(b))))
 
   // A finer grid has more shifts, so it may do better.
-  most = scale * most_shared(steps_of(strokes_of(a)), steps_of(strokes_of(b)))
-  moved = wanted.shifted(best_shift(wanted, drawn, 0) else Shift {})
+  most = sketches.scale * most_shared(steps_of(strokes_of(a)), steps_of(strokes_of(b)))
+  moved = wanted.shifted(best_shift(wanted, drawn, anywhere(), 0) else Shift {})
   expect moved.runs.sum(run => run.steps()) - moved.without(drawn).sum(run => run.steps()) >= most
+}
+
+test "in a tight room, the best shift inside it is found" (
+  a: List<Scribble>,
+  b: List<Scribble>,
+  sides: (Steps, Steps, Steps, Steps),
+) {
+  (wanted, drawn) = (Ink.of(strokes_of(a)), Ink.of(strokes_of(b)))
+  (left, down, right, up) = sides
+  room = Room { least: Shift { right: -left, up: -down }, most: Shift { right, up } }
+  var most = 0
+  for x in -left..=right {
+    for y in -down..=up {
+      most = max(most, shared_steps(wanted, Shift { right: x, up: y }, drawn))
+    }
+  }
+
+  expect best_shift(wanted, drawn, room, most) is none
+  if most == 0 { return }
+  expect best_shift(wanted, drawn, room, most - 1) is some(shift)
+    and room.nearest(shift) == shift
+    and shared_steps(wanted, shift, drawn) == most
 }

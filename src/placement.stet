@@ -1,5 +1,5 @@
 // Where a model answer may be laid on the grid.
-import ./grid { Edge, Point, Shift, Spot, Stroke, draws }
+import ./grid { Edge, Point, Room, Shift, Spot, Stroke, draws, max_coordinate }
 import ./ink { Ink, covers }
 
 // A turn to the left, about the pen's starting point.
@@ -70,6 +70,32 @@ pub fn Turn.ink(self, answer: [Stroke]) -> Ink {
   }
 
   Ink.of(turned)
+}
+
+pub spec fn Placement.is_on_grid(self, answer: [Stroke]) -> Bool {
+  every stroke in answer {
+    @spot(stroke.from).is_on_grid() and @spot(stroke.to).is_on_grid()
+  }
+}
+
+// Returns the shifts that keep the turned answer within the pen's reach.
+pub fn Turn.room(self, answer: [Stroke]) -> Room {
+  claim every shift: Shift {
+    answer.is_empty() or result.has(shift) == Placement { turn: self, shift }.is_on_grid(answer)
+  }
+
+  far = max_coordinate
+  var left = far, bottom = far, right = -far, top = -far
+  for stroke in answer {
+    (from, to) = (@point(stroke.from), @point(stroke.to))
+    (left, right) = (min(left, min(from.x, to.x)), max(right, max(from.x, to.x)))
+    (bottom, top) = (min(bottom, min(from.y, to.y)), max(top, max(from.y, to.y)))
+  }
+
+  Room {
+    least: Shift { right: -far - left, up: -far - bottom },
+    most: Shift { right: far - right, up: far - top },
+  }
 }
 
 pub fn Placement.ink(self, answer: [Stroke]) -> Ink {

@@ -6,7 +6,7 @@ import ./old_checker { OldChecker }
 import ./placement { Leeway }
 import ./reading { between }
 import ./remarking { Submission }
-import ./sketches { Scribble, moves_for, steps_of, stroke, strokes_of }
+import ./sketches { Scribble, enlarged, moves_for, steps_of, stroke, strokes_of }
 
 fn page_for(answer: [Stroke], leeway: Leeway, drawing: [Stroke]) -> Text {
   answer_moves = moves_for(answer)
@@ -96,4 +96,24 @@ test "the page's style makes each kind of line visible, in a color of its own" {
   // The pieces are painted last, so the drawing can't hide them.
   html = page_for([stroke(0, 0, 1, 0)], Leeway {}, [])
   expect between(picture_of(html), `<path class="`, `"`) == ["grid", "drawn", "extra", "missing"]
+}
+
+test "a drawing as wide as the grid is marked and shown, like a small one" (
+  wanted: List<Scribble>,
+  scribbles: List<Scribble>,
+  leeway: Leeway,
+) {
+  (answer, drawing) = (strokes_of(wanted), strokes_of(scribbles))
+  html = page_for(enlarged(answer), leeway, enlarged(drawing))
+  expect has_passed(html) == has_passed(page_for(answer, leeway, drawing))
+  for (kind, class) in [("Missing", "missing"), ("Extra", "extra")] {
+    pixels = numbers(path_of(html, class))
+    expect pixels.size == 4 * listed(html, kind).size and pixels.all(pixel => 0.0 < pixel < 260.0)
+  }
+}
+
+test "at the grid's edge, the missing piece is one that the pen can reach" {
+  edge = grid.max_coordinate
+  html = page_for([stroke(0, 0, 5, 0)], Leeway { may_shift: true }, [stroke(edge - 2, 0, edge, 0)])
+  expect listed(html, "Missing") == [stroke(edge - 5, 0, edge - 2, 0)]
 }

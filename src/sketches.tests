@@ -16,6 +16,13 @@ pub fn strokes_of(scribbles: [Scribble]) -> List<Stroke> {
   scribbles.map(s => stroke(s.x, s.y, s.x + s.dx * s.steps, s.y + s.dy * s.steps))
 }
 
+// A scribble stays within 7 squares of the start, so this takes it to the edge of the grid.
+pub const scale = grid.max_coordinate / 7
+
+pub fn enlarged(strokes: [Stroke]) -> List<Stroke> {
+  strokes.map(s => stroke(s.from.x * scale, s.from.y * scale, s.to.x * scale, s.to.y * scale))
+}
+
 // A step between neighboring points, with the lesser point first.
 pub data Step { x1: Int, y1: Int, x2: Int, y2: Int }
 

@@ -63,8 +63,9 @@ assert rows == [
     "fail fail 1 extra piece",
     "- - the program makes more than 100,000 moves",
     # The best that one straight line can do is to cover a riser, which is two steps long.
-    "fail fail 1 missing piece, 49,999 extra pieces, "
-    "allowing a 90° left turn and a shift of (1, 1000000000)",
+    # The line spans the grid, so it can't move along its own length.
+    "fail fail 2 missing pieces, 49,999 extra pieces, "
+    "allowing a 90° left turn and a shift of (1, 0)",
 ], rows
 
 
