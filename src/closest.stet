@@ -23,7 +23,6 @@ pub fn place(answer: [Stroke], leeway: Leeway, drawn: Ink) -> Placement {
 
   var best = Best { place: Placement {}, missing: missing_at(Placement {}, answer, drawn) }
   for at, turn in Turn.all {
-    invariant leeway.permits(best.place) and best.place.is_on_grid(answer)
     invariant if missing_at(best.place, answer, drawn) returns missing { missing == best.missing }
     invariant best.place.turn is :unturned or Int(best.place.turn) < at
     invariant every earlier in Turn.all[..at] {

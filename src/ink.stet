@@ -126,6 +126,8 @@ fn Ink.gaps_along(self, run: Run) -> List<Run> {
   var gaps = List<Run>(), from = run.from
   for at in first..@runs.size {
     invariant from >= run.from
+
+    // The ink that's been passed can't fill a later gap.
     invariant every earlier in @runs[..at] {
       if earlier.shares_line(run) { earlier.to <= from }
     }
