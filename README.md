@@ -43,19 +43,49 @@ facing right, and y grows upward. A program that has a mistake, makes over 100,0
 over a billion squares from the start isn't marked.
 
 ## What's proved
-These hold for any traced strokes, whenever a mark is given (src/marking.stet):
-- Stroke order, direction, retracing and splitting a stroke never change the mark or its pieces.
-- A drawing whose strokes are the answer's, one for one, passes.
-- A drawing passes if it's the answer, shifted or turned as permitted, and only then.
-- A failing drawing has at least one missing or extra piece.
-- The pieces are exactly how the drawing differs from the answer in one permitted place.
+The proofs cover runs that finish. They start from the strokes that the old tracer returns, and from
+what the JSON reader makes of a line.
 
-Also, each line that's handed over for marking adds one result or one skipped line.
+**The mark,** for any strokes (src/marking.stet):
+- Stroke order, direction, retracing and splitting a stroke never change the mark or its pieces.
+- A drawing whose strokes are the answer's, one for one, passes. That the old checker accepts no
+  others is only tested.
+- A drawing passes if it's the answer, shifted or turned as permitted, and only then. The smallest
+  left turn that fits is the one that's reported.
+- A failing drawing has at least one missing or extra piece.
+- The pieces are exactly how the drawing differs from the answer in one permitted place. The pen can
+  reach every missing one, and adding those and rubbing out the extra ones gives strokes that pass.
+
+**The search for that place** (src/closest.stet) never picks one with more steps missing than a
+permitted turn has with no shift, or with as many as a smaller turn has. How it compares with other
+shifts is only tested.
+
+**The saved work** (src/exercises.stet, src/remarking.stet):
+- Each exercise's name leads to its own answer, shifts and turns.
+- A line that's a submission to a known exercise gets one result, with that line's number. Both
+  marks are for its own moves and its own exercise, and it's "not marked" only if the old tracer
+  refuses it.
+- Any other line that's handed over for marking is recorded as skipped, with its number. No line
+  changes an earlier one's result.
+
+**The report** (src/report.stet, src/picture.stet):
+- It has a card for every result, and a notice for every skipped line.
+- A failing drawing's card has an entry in its list and a line in its picture for every piece. How
+  one entry or line is written is only tested, and so is that the card shows no other pieces.
+
+## What's checked on every call
+That the old tracer's strokes are straight and on the grid.
 
 ## What's only tested
-- The Python module, including that it accepts only strokes that are the answer's, one for one.
-  That its strokes are straight and on the grid is checked on every call.
-- Reading the files, passing the right exercise to the marking, the table and the pictures.
-- That the answer is laid close to a failing drawing. That's a search among likely places, so there
-  may be a closer one. It affects which pieces are shown, and never who passes.
-- That marking ends without an overflow, which is tried at the grid's corners and the move limit.
+- The Python module. That it accepts only the answer's strokes is tried on all pairs of a set of
+  short programs, and on slips in one stroke of a generated drawing. If it ever accepted a drawing
+  that fails, the summary would count that under "Now fails".
+- Splitting the submissions into numbered lines, the table, the totals, the report's headings and
+  the exit code. Generated archives of good, broken and damaged lines are followed through to each.
+- The coordinates, pixels and colors of the pieces. A test reads them back from the page, mends the
+  drawing by them, and marks it again. No test opens the page in a browser.
+- That a failing drawing is shown against the closest shift, with a tie going to the smallest left
+  turn. That's compared with trying every shift on small drawings. For huge ones only likely shifts
+  are tried (see NOTES.md), which affects which pieces are shown, and never who passes.
+- That a run ends without an overflow or a crash. That's tried on drawings as wide as the grid, at
+  the move limit, on very deep repeats and on 100,000 submissions.
