@@ -57,8 +57,8 @@ what the JSON reader makes of a line.
   reach every missing one, and adding those and rubbing out the extra ones gives strokes that pass.
 
 **The search for that place** (src/closest.stet) never picks one with more steps missing than a
-permitted turn has with no shift, or with as many as a smaller turn has. How it compares with other
-shifts is only tested.
+permitted turn has with no shift, or with as many as a smaller turn has. Counting those steps, and how
+the place compares with other shifts, are only tested.
 
 **The saved work** (src/exercises.stet, src/remarking.stet):
 - Each exercise's name leads to its own answer, shifts and turns.
