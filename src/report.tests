@@ -117,3 +117,14 @@ test "at the grid's edge, the missing piece is one that the pen can reach" {
   html = page_for([stroke(0, 0, 5, 0)], Leeway { may_shift: true }, [stroke(edge - 2, 0, edge, 0)])
   expect listed(html, "Missing") == [stroke(edge - 5, 0, edge - 2, 0)]
 }
+
+test "the dot at the pen's start doesn't hide a square's last step" {
+  sides = [stroke(0, 0, 100, 0), stroke(100, 0, 100, 100), stroke(100, 100, 0, 100)]
+  (class, last_y) = each(("missing", 1), ("extra", -1))
+  html = page_for(sides + [stroke(0, 100, 0, 0)], Leeway {}, sides + [stroke(0, 100, 0, last_y)])
+
+  // The piece is small enough to fit under the dot, so it shows only if it's painted later.
+  [_, y1, _, y2] = numbers(path_of(html, class)) else panic("not one piece")
+  expect (y2 - y1).abs() < 2.5
+  expect between(picture_of(html), `class="start"`, "</svg>")[0].contains("class=\"{class}\"")
+}
