@@ -62,6 +62,14 @@ pub fn svg(drawn: [Run], missing: [Run], extra: [Run], pupil: Str) -> Html {
   claim result.text().contains(layer("missing", shown.path(missing)).text())
   claim result.text().contains(layer("extra", shown.path(extra)).text())
 
+  // The pieces come last, so nothing else is painted over them.
+  claim result.text().ends_with(
+    layer("extra", shown.path(extra)).text()
+      + "\n"
+      + layer("missing", shown.path(missing)).text()
+      + "\n</svg>"
+  )
+
   frame = Frame.around(drawn + missing)
   """
     <svg viewBox="0 0 {size} {size}" role="img" aria-label="{pupil}'s drawing">
