@@ -75,9 +75,9 @@ pub fn svg(drawn: [Run], missing: [Run], extra: [Run], pupil: Str) -> Html {
     <svg viewBox="0 0 {size} {size}" role="img" aria-label="{pupil}'s drawing">
     {layer("grid", frame.grid_path())}
     {layer("drawn", frame.path(drawn))}
+    <circle class="start" r="5" cx="{frame.pixels(-frame.left)}" cy="{frame.pixels(frame.top)}"/>
     {layer("extra", frame.path(extra))}
     {layer("missing", frame.path(missing))}
-    <circle class="start" r="5" cx="{frame.pixels(-frame.left)}" cy="{frame.pixels(frame.top)}"/>
     </svg>
     """
 }
