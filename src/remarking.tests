@@ -69,3 +69,11 @@ test "if the old checker ever accepts a wrong drawing, the teacher is told" {
   expect summary.totals(results)
     == "Still passes: 0. Now passes: 0. Still fails: 0. Now fails: 1. Not marked: 0."
 }
+
+test "three sides of a dashed square, drawn elsewhere, have no extra pieces" {
+  side = "repeat 40 [forward 1 penup forward 1 pendown] left 90"
+  dashed = exercise("repeat 4 [{side}]", Leeway { may_shift: true })
+  unfinished = "penup forward 7 pendown left 90 repeat 3 [{side}]"
+  expect summary.notes(remark(dashed, unfinished))
+    == "40 missing pieces, allowing a shift of (-73, 0)"
+}
