@@ -125,19 +125,52 @@ fn model_closest(answer: Set<Step>, leeway: Leeway, drawn: Set<Step>) -> (Turn, 
   fits.min_by(((turn, missing)) => (missing, turn.degrees)) else panic("there's always one turn")
 }
 
+fn expect_closest(answer: [Stroke], leeway: Leeway, drawing: [Stroke]) {
+  reported = match mark(answer, leeway, drawing) {
+    :passed(place) => (place.turn, 0)
+    :failed(difference) => (difference.placement.turn, steps_along(difference.missing).size)
+  }
+
+  expect reported == model_closest(steps_of(answer), leeway, steps_of(drawing))
+}
+
 test "the closest place is reported, and in a tie, the smallest left turn" (
   wanted: List<Scribble>,
   scribbles: List<Scribble>,
   turns: List<Turn>,
 ) {
-  answer = strokes_of(wanted)
-  drawing = strokes_of(scribbles)
   for leeway in [Leeway { turns }, Leeway { may_shift: true, turns }] {
-    reported = match mark(answer, leeway, drawing) {
-      :passed(place) => (place.turn, 0)
-      :failed(difference) => (difference.placement.turn, steps_along(difference.missing).size)
-    }
-
-    expect reported == model_closest(steps_of(answer), leeway, steps_of(drawing))
+    expect_closest(strokes_of(wanted), leeway, strokes_of(scribbles))
   }
+}
+
+// A few repeats make hundreds of lines that all look alike: a motif, along each side of a square.
+data Border { motif: Scribble, per_side: Repeats }
+type Repeats = Int where 30 <= it <= 60
+type Tenths = Int where 0 <= it <= 4
+
+fn Border.strokes(self) -> List<Stroke> {
+  corner = 3 * @per_side
+  var side = strokes_of([@motif]).flat_map(s => List.filled_by(@per_side, i => {
+    stroke(s.from.x - corner + 6 * i, s.from.y - corner, s.to.x - corner + 6 * i, s.to.y - corner)
+  }))
+
+  var all = List<Stroke>()
+  for _ in 0..4 {
+    all.extend(side)
+    side = side.map(s => stroke(-s.from.y, s.from.x, -s.to.y, s.to.x))
+  }
+
+  all
+}
+
+test "any stretch of a long pattern is shown against the closest place too" (
+  border: Border,
+  left_out: (Tenths, Tenths),
+  attempt: Attempt,
+  turn: Turn,
+) {
+  answer = border.strokes()
+  drawing = attempt.at(answer[answer.size * left_out.0 / 10..answer.size * (10 - left_out.1) / 10])
+  expect_closest(answer, Leeway { may_shift: true, turns: [turn] }, drawing)
 }
