@@ -10,11 +10,13 @@
 - **What is a turn?** Here it's a quarter, half or three-quarter turn, since no other maps the grid
   onto itself. Unless shifts are allowed too, it's about the pen's starting point. A mirror image
   or a different size never counts as the same drawing.
-- **Does the tie rule have to hold for huge failing drawings?** Knowing that no smaller turn fits as
-  well means searching every shift, which is too slow for thousands of lines. So that's done while
-  the answer's straight lines times the drawing's come to at most 10,000, such as 100 each. Beyond
-  that only likely shifts are compared, and a closer place or a smaller turn may be overlooked. It
-  never affects who passes, or whether the pieces are true.
+- **Does a huge failing drawing have to be shown against the closest shift?** Searching every shift
+  is too slow for thousands of lines. It's done for up to 100 straight lines in each of the answer
+  and the drawing, and for up to 1,000 each if neither is over 300 squares across. (What counts is
+  the two numbers multiplied.) Beyond that, a closer place or a smaller turn may be overlooked,
+  without warning: three sides of a square of 1,200 dashes can be shown with 600 extra pieces,
+  though it has none at the right shift. Who passes is never affected, and mending the pieces still
+  passes. The alternatives are a much slower run, or a note beside each such drawing.
 
 ## Rules that must always hold
 1. The order of my strokes, their direction and going over a line again never change my mark.

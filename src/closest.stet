@@ -8,7 +8,7 @@ import ./placement { Leeway, Placement, Turn }
 // These keep a huge scribble quick. Raising them can only find a closer place.
 const voting_runs = 64
 const shifts_to_try = 32
-const most_pairs_to_search = 10_000  // With more pairs of runs, only the likely shifts are tried.
+const most_pairs_to_search = 1_000_000  // With more pairs of runs, only likely shifts are tried.
 
 // The answer's length is the same in every place, so less that's missing is also less that's extra.
 pub fn place(answer: [Stroke], leeway: Leeway, drawn: Ink) -> Placement {

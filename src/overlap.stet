@@ -6,6 +6,10 @@
 import ./grid { Axis, Room, Shift }
 import ./ink { Ink }
 
+// This keeps a huge scatter of lines quick. It's enough for every crossing if there are at most
+// 10,000 pairs of runs, or if each ink is at most 300 squares across.
+const most_crossings = 2500 * 2500
+
 // From this position on a track to the next bend, the overlap changes by `slope` with each step.
 data Bend { at: Int, overlap: Int = 0, slope: Int }
 
@@ -105,14 +109,14 @@ fn length_along(axis: Axis, page: Ink) -> Int {
   page.runs.sum(run => if run.axis == axis { run.steps() } else { 0 })
 }
 
-// Returns none unless some shift overlaps more than `to_beat` steps. At worst, the work grows with
-// the square of the number of pairs of runs.
+// Returns none unless it finds a shift that overlaps more than `to_beat` steps. The work grows with
+// the number of pairs of runs, and with the crossings that are tried.
 pub fn best_shift(wanted: Ink, drawn: Ink, room: Room, to_beat: Int) -> Shift? {
   at_most = Axis.all.sum(axis => min(length_along(axis, wanted), length_along(axis, drawn)))
   if at_most <= to_beat { return none }
 
   bundles = Axis.all.map(axis => Bundle.of(axis, wanted, drawn, room))
-  var best = Best { room, shift: none, overlap: to_beat }
+  var best = Best { room, shift: none, overlap: to_beat }, crossings = 0
   for first, Bundle { axis, tracks, .. } in bundles {
     for offset, track in tracks {
       best.consider(bundles, axis.point(offset, track.peak.at))
@@ -122,7 +126,8 @@ pub fn best_shift(wanted: Ink, drawn: Ink, room: Room, to_beat: Int) -> Shift? {
         from_later = bundles[second + 1..].sum(later => later.highest)
         for other_offset, other in bundles[second].tracks {
           needed = best.overlap - other.peak.overlap - from_later
-          if track.peak.overlap <= needed { break }
+          if track.peak.overlap <= needed or crossings == most_crossings { break }
+          crossings += 1
           at = crossing(axis, offset, bundles[second].axis, other_offset)
           if track.overlap_at(at) > needed { best.consider(bundles, axis.point(offset, at)) }
         }

@@ -1,6 +1,7 @@
 #!/usr/bin/env python3
 """Runs the built program on the longest programs that can be traced, and on a large archive."""
 
+import collections
 import json
 import os
 import random
@@ -69,7 +70,8 @@ assert rows == [
 ], rows
 
 
-# The slowest search for a shift: 100 lines each, half of them upright, and no two shifts alike.
+# The slowest search that tries every crossing: 100 lines each, half of them upright, and no two
+# shifts alike.
 def scattered(seed):
     rng = random.Random(seed)
     hops = [rng.randrange(10**6) for _ in range(200)]
@@ -81,6 +83,35 @@ def scattered(seed):
 
 rows, _ = run([exercise("dashes", scattered(1))], [("dashes", scattered(2))])
 assert rows[0].startswith("fail fail "), rows
+
+
+# 1,000 single steps, each an (x, y, degrees). They start on even squares, so none of them join.
+def specks(seed, across):
+    rng = random.Random(seed)
+    starts = rng.sample(range((across // 2) ** 2), 1000)
+    return [(n % (across // 2) * 2, n // (across // 2) * 2, 45 * rng.randrange(4)) for n in starts]
+
+
+def moves_for(steps):
+    return " ".join(
+        f"penup forward {x} left 90 forward {y} right 90 left {degrees} pendown forward 1 "
+        f"penup back 1 right {degrees} back {x} left 90 back {y} right 90"
+        for x, y, degrees in steps
+    )
+
+
+# At the limits of the full search, no shift is better than the one that's found.
+wanted, drawn = specks(1, 300), specks(2, 300)
+shifts = collections.Counter((u - x, v - y) for x, y, a in wanted for u, v, b in drawn if a == b)
+left = 1000 - max(shifts.values())
+unturned = {"name": "specks", "answer": moves_for(wanted), "may_shift": True}
+rows, _ = run([unturned], [("specks", moves_for(drawn))])
+assert rows[0].startswith(f"fail fail {left} missing pieces, {left} extra pieces"), rows
+
+# Spread over the grid, they have billions of crossings, so the search has to stop early.
+far_apart = exercise("specks", moves_for(specks(1, 10**6)))
+rows, _ = run([far_apart], [("specks", moves_for(specks(2, 10**6)))])
+assert rows[0].startswith("fail fail 999 missing pieces, 999 extra pieces"), rows
 
 square = "repeat 4 [forward 4 left 90]"
 attempts = [square, "repeat 4 [back 4 left 90]", "repeat 3 [forward 4 right 90]", "hop"]
