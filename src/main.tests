@@ -207,3 +207,14 @@ test "each line of an archive is accounted for, once and under its own number" (
     })
   })
 }
+
+test "one very long name doesn't pad the other rows" with scenarios {
+  with_tool(() => {
+    held_key = "a".repeat(5000)
+    stuck = "\{\"pupil\": \"{held_key}\", \"exercise\": \"square\", \"moves\": \"\"}"
+    write_file("work", concat([sample_submissions, stuck]))
+    printed = run_command("exercises work").stdout.lines().map(line => copy line)
+    expect printed[1] == "   1  Ada    square    pass  pass"
+    expect printed[9] == "   9  {held_key}  square    fail  fail  4 missing pieces"
+  })
+}
