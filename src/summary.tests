@@ -1,0 +1,33 @@
+import json
+import ./exercises { Exercise }
+import ./placement { Leeway }
+import ./remarking { Submission }
+
+// Any text, including wide, invisible and control characters, as if a key had been held down.
+data Name { part: Text, times: Times }
+type Times = Int where 0 <= it <= 500
+
+fn Name.text(self) -> Text { @part.repeat(@times) }
+
+test "a row has its own names in full, and is never long because of another's" (
+  names: List<(Name, Name)>,
+) {
+  blank = Exercise { answer_moves: "", answer: [], leeway: Leeway {} }
+  var results = Results.new()
+  for at, (pupil, task) in names {
+    work = Submission { pupil: pupil.text(), exercise: task.text(), moves: "" }
+    results.add(Map.of_pairs([(task.text(), blank)]), at + 1, json.encode(work))
+  }
+
+  printed = text(results)
+  lines = printed.lines()
+  expect lines.size == names.size + 3
+  for at, row in results.rows {
+    (line, work) = (lines[at + 1], row.submission)
+    expect line.trim_start().starts_with("{row.line}  ") and line.ends_with("pass  pass")
+    expect line.char_count() <= work.pupil.char_count() + work.exercise.char_count() + 300
+    for name in [work.pupil, work.exercise] {
+      expect line.contains(unicode.format_table([[name]], []).trim())
+    }
+  }
+}
