@@ -40,4 +40,5 @@
 - A pupil's attempts are marked one by one, and are told apart by their line numbers.
 - Blank lines and unknown fields in the submissions are ignored. An unknown field or a repeated name
   in the exercises stops the run. Exercise names have to match exactly.
+- Names are printed in full. A row with one of over 60 characters isn't lined up with the others.
 - The report shows failing work first. It replaces an older report, but never one of the inputs.

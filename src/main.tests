@@ -215,6 +215,6 @@ test "one very long name doesn't pad the other rows" with scenarios {
     write_file("work", concat([sample_submissions, stuck]))
     printed = run_command("exercises work").stdout.lines().map(line => copy line)
     expect printed[1] == "   1  Ada    square    pass  pass"
-    expect printed[9] == "   9  {held_key}  square    fail  fail  4 missing pieces"
+    expect printed[9] == "   9  {held_key}  square  fail  fail  4 missing pieces"
   })
 }

@@ -5,6 +5,8 @@ import ./ink { Run }
 import ./placement { Placement }
 import ./remarking { Change, Outcome, Results }
 
+const longest_aligned_name = 60  // characters
+
 // Returns a row for each submission, in the order that they were saved, and then the totals.
 pub fn text(results: Results) -> Text {
   var rows: List<List<Text>> = [["Line", "Pupil", "Exercise", "Old", "New", "Notes"]]
@@ -18,7 +20,30 @@ pub fn text(results: Results) -> Text {
     rows.push(["{row.line}", work.pupil, work.exercise, before, now, notes(row.outcome)])
   }
 
-  "{unicode.format_table(rows, [:right])}\n{totals(results)}\n"
+  "{aligned(rows)}\n{totals(results)}\n"
+}
+
+// A row with a very long name is laid out alone, apart from its number, so that the other rows
+// aren't padded to match it.
+fn aligned(rows: [List<Text>]) -> Text {
+  in_columns = rows.map(row => if has_long_name(row) { copy row[..1] } else { row })
+  var printed = ""
+  for at, line in unicode.format_table(in_columns, [:right]).lines() {
+    rest = if has_long_name(rows[at]) {
+      "  {unicode.format_table([copy rows[at][1..]], [])}"
+    } else {
+      "\n"
+    }
+
+    printed.add("{line}{rest}")
+  }
+
+  printed
+}
+
+fn has_long_name(row: [Text]) -> Bool {
+  [_, pupil, exercise, ..] = row else panic("every row has both names")
+  max(pupil.char_count(), exercise.char_count()) > longest_aligned_name
 }
 
 fn word(has_passed: Bool) -> Str {
