@@ -6,7 +6,10 @@
   mark is worked out again by the old checker.
 - **Should a runaway program get a mark?** The old tracer stops after 100,000 moves, or when the
   pen is over 1,000,000,000 squares from its start, so that one `repeat` can't hang the whole run.
-  Such work is "not marked", even if all that it did was retrace a correct drawing.
+  Such work is "not marked", even if all that it did was retrace a correct drawing: as a square,
+  `repeat 33333 [forward 4 left 90]` passes, and `repeat 33334` gets no mark. The brief says both
+  that retracing never changes the mark and that the old tracing is kept, and here the second won.
+  The alternative is a tracer that skips the laps of a `repeat` once they only retrace.
 - **What is a turn?** Here it's a quarter, half or three-quarter turn, since no other maps the grid
   onto itself. Unless shifts are allowed too, it's about the pen's starting point. A mirror image
   or a different size never counts as the same drawing.
@@ -20,6 +23,7 @@
 
 ## Rules that must always hold
 1. The order of my strokes, their direction and going over a line again never change my mark.
+   (Work that's over the move limit has no mark, which is an open question.)
 2. If the old checker accepted my drawing as an exact match, it still passes.
 3. If my drawing fails, I'm shown at least one missing or extra piece.
 4. I pass if I drew the model answer, shifted or turned as the exercise permits, and only then.

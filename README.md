@@ -44,7 +44,8 @@ over a billion squares from the start isn't marked.
 
 ## What's proved
 The proofs cover runs that finish. They start from the strokes that the old tracer returns, and from
-what the JSON reader makes of a line.
+what the JSON reader makes of a line. So they promise no mark to a program that the tracer refuses,
+even one that passes the move limit just by retracing a correct drawing.
 
 **The mark,** for any strokes (src/marking.stet):
 - Stroke order, direction, retracing and splitting a stroke never change the mark or its pieces.
@@ -56,12 +57,13 @@ what the JSON reader makes of a line.
 - The pieces are exactly how the drawing differs from the answer in one permitted place. The pen can
   reach every missing one, and adding those and rubbing out the extra ones gives strokes that pass.
 
-**The search for that place** (src/closest.stet) never picks one with more steps missing than a
-permitted turn has with no shift, or with as many as a smaller turn has. Counting those steps, and how
-the place compares with other shifts, are only tested.
+**The search for that place** (src/closest.stet) is proved only against the permitted turns with no
+shift: none of those has fewer steps missing, and no smaller one has as few. Counting those steps, how
+the place compares with other shifts, and that the mark uses this search, are only tested.
 
 **The saved work** (src/exercises.stet, src/remarking.stet):
-- Each exercise's name leads to its own answer, shifts and turns.
+- Each exercise's name leads to its own answer, shifts and turns. That a sound list of exercises is
+  accepted is only tested.
 - A line that's a submission to a known exercise gets one result, with that line's number. Both
   marks are for its own moves and its own exercise, and it's "not marked" only if the old tracer
   refuses it.
@@ -72,6 +74,7 @@ the place compares with other shifts, are only tested.
 - It has a card for every result, and a notice for every skipped line.
 - A failing drawing's card has an entry in its list and a line in its picture for every piece. How
   one entry or line is written is only tested, and so is that the card shows no other pieces.
+- Nothing else in the picture is painted over the pieces.
 
 ## What's checked on every call
 That the old tracer's strokes are straight and on the grid.
@@ -85,7 +88,8 @@ That the old tracer's strokes are straight and on the grid.
 - The coordinates, pixels and colors of the pieces. A test reads them back from the page, mends the
   drawing by them, and marks it again. No test opens the page in a browser.
 - That a failing drawing is shown against the closest shift, with a tie going to the smallest left
-  turn. That's compared with trying every shift on small drawings. For huge ones only likely shifts
-  are tried (see NOTES.md), which affects which pieces are shown, and never who passes.
+  turn. That's compared with trying every shift on small drawings, on long patterns and on one
+  drawing of 1,000 lines. Past the limits in NOTES.md, not every shift is tried, so correct lines
+  may be shown as extra. That never affects who passes.
 - That a run ends without an overflow or a crash. That's tried on drawings as wide as the grid, at
   the move limit, on very deep repeats and on 100,000 submissions.
