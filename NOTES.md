@@ -1,29 +1,11 @@
 # Notes
 
 ## Open questions
-- **What did the school's module and files look like?** The brief doesn't say, so the pen's
-  commands and both file formats were made up here. Saved work holds only the moves, and its old
-  mark is worked out again by the old checker.
-- **Should a runaway program get a mark?** The old tracer stops after 100,000 moves, or when the
-  pen is over 1,000,000,000 squares from its start, so that one `repeat` can't hang the whole run.
-  Such work is "not marked", even if all that it did was retrace a correct drawing: as a square,
-  `repeat 33333 [forward 4 left 90]` passes, and `repeat 33334` gets no mark. The brief says both
-  that retracing never changes the mark and that the old tracing is kept, and here the second won.
-  The alternative is a tracer that skips the laps of a `repeat` once they only retrace.
-- **What is a turn?** Here it's a quarter, half or three-quarter turn, since no other maps the grid
-  onto itself. Unless shifts are allowed too, it's about the pen's starting point. A mirror image
-  or a different size never counts as the same drawing.
-- **Does a huge failing drawing have to be shown against the closest shift?** Searching every shift
-  is too slow for thousands of lines. It's done for up to 100 straight lines in each of the answer
-  and the drawing, and for up to 1,000 each if neither is over 300 squares across. (What counts is
-  the two numbers multiplied.) Beyond that, a closer place or a smaller turn may be overlooked,
-  without warning: three sides of a square of 1,200 dashes can be shown with 600 extra pieces,
-  though it has none at the right shift. Who passes is never affected, and mending the pieces still
-  passes. The alternatives are a much slower run, or a note beside each such drawing.
+None.
 
 ## Rules that must always hold
 1. The order of my strokes, their direction and going over a line again never change my mark.
-   (Work that's over the move limit has no mark, which is an open question.)
+   (Work that's over the move limit has no mark, and retracing counts toward that limit.)
 2. If the old checker accepted my drawing as an exact match, it still passes.
 3. If my drawing fails, I'm shown at least one missing or extra piece.
 4. I pass if I drew the model answer, shifted or turned as the exercise permits, and only then.
@@ -31,14 +13,26 @@
    that passes.
 6. No saved work silently drops out of the comparison, and one child's broken program doesn't stop
    the others from being marked.
+7. I have credit exactly when one of my own attempts at that exercise passes, whatever order the
+   work was saved in.
+8. I never lose credit that the old checker gave me.
+9. Every attempt is counted in exactly one entry, and the table, the report and the gradebook agree
+   about it.
 
 ## Other rules that a user would notice
+- Saved work holds only the moves, so its old mark is worked out again by the old checker.
+- As a square, `repeat 33333 [forward 4 left 90]` passes, and `repeat 33334` is over the move limit.
+- A turn is a quarter, half or three-quarter turn. A mirror image or a different size never counts
+  as the same drawing.
 - A move of no length draws nothing for the new mark, though the old checker counts it as a segment.
 - A blank model answer is allowed, and only a blank page matches it.
 - A failing drawing is compared with the answer in the permitted place that leaves the fewest steps
   missing, among those that the pen can reach.
-- Where several placements fit equally well, the smallest left turn is the one that's reported. For
-  huge failing drawings, this and the rule above have a limit, which is an open question.
+- Where several placements fit equally well, the smallest left turn is the one that's reported.
+- For a failing drawing, the two rules above have a limit. Every shift is searched for up to 100
+  straight lines in each of the answer and the drawing, and for up to 1,000 each if neither is over
+  300 squares across. (What counts is the two numbers multiplied.) Beyond that, a closer place or a
+  smaller turn may be overlooked without warning. Who passes is never affected.
 - Commands may be in either case, a distance or an angle may be negative, and a number has at most
   ten digits. Each time around a `repeat` counts as a move.
 - A pupil's attempts are marked one by one, and are told apart by their line numbers.
@@ -46,3 +40,28 @@
   in the exercises stops the run. Exercise names have to match exactly.
 - Names are printed in full. A row with one of over 60 characters isn't lined up with the others.
 - The report shows failing work first. It replaces an older report, but never one of the inputs.
+
+### Entries
+- All of one pupil's attempts at one exercise make an entry. Names match exactly. A skipped line
+  belongs to no entry, so it gives its pupil no place in the order, no row and no warning.
+- An entry's old mark is pass if any attempt passed the old checker, else fail if any was marked,
+  else "-". Its new mark goes likewise, and a pass is credit.
+- The attempt that counts is the earliest that passes now. Else it's the marked one with the fewest
+  steps missing, then the fewest steps extra, then the latest. Else it's the latest.
+- A blank page, which is one with no ink, counts only if it passes or every marked attempt is blank.
+- Pupils on the class list come first, in its order, and the others in the order of their first
+  attempts. Each one's entries are in the exercise list's order.
+- With `--by-pupil`, Line and Notes are those of the attempt that counts, and Tries includes unmarked
+  attempts. The report's headings are Loses credit, No credit yet, Not marked, Gains credit and Keeps
+  credit, in that order, and one with no cards is left out.
+- Each pupil who isn't on the class list gets one warning, which doesn't change the exit code. A list
+  that's unreadable or malformed, or repeats a name, stops the run with 2.
+
+### The gradebook
+- It's CSV in UTF-8, with a byte order mark, CR LF line endings and quotes only where needed.
+- A pupil's or an exercise's name gets an apostrophe in front if it starts with a tab or a line
+  break, or if its first character after any spaces is =, +, - or @, even in full-width form.
+- It replaces an older gradebook, and skipped lines don't stop it. If it names an input or the report
+  by any path, or the report names the class list, the run exits with 2 and writes nothing.
+- The report is saved first, then the gradebook, and then the table is printed. The first of them
+  that fails stops the run with 3.
