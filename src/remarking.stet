@@ -85,12 +85,19 @@ pub table Change | title: Str {
   not_marked     | "Not marked"
 }
 
+pub table Change.between(passed_before: Bool, passes_now: Bool) -> Change {
+  true  | true  => :still_passes
+  false | true  => :now_passes
+  false | false => :still_fails
+  true  | false => :now_fails
+}
+
+pub fn Outcome.passed_before(self) -> Bool { self is :marked(marked) and marked.passed_before }
+
+pub fn Outcome.passes_now(self) -> Bool { self is :marked(marked) and marked.mark is :passed(_) }
+
 pub fn Outcome.change(self) -> Change {
-  :marked(marked) = self else return :not_marked
-  match marked.mark {
-    :passed(_) => if marked.passed_before { :still_passes } else { :now_passes }
-    :failed(_) => if marked.passed_before { :now_fails } else { :still_fails }
-  }
+  if self is :marked(_) { Change.between(@passed_before(), @passes_now()) } else { :not_marked }
 }
 
 pub fn Results.count(self, change: Change) -> Int {
