@@ -1,10 +1,11 @@
-// fairmark EXERCISES SUBMISSIONS [--report FILE]
+// fairmark EXERCISES SUBMISSIONS [--by-pupil] [--report FILE]
 //
 // Marks saved drawings again, and compares each new mark with the old checker's.
 import cli
 import io
 import system
-import ./exercises
+import ./exercises { Exercise }
+import ./register { Register }
 import ./remarking { Results }
 import ./report
 import ./summary
@@ -13,6 +14,7 @@ import ./summary
 data Options {
   exercises: cli.File,    // a JSON list of the exercises
   submissions: cli.File,  // the saved work, as one JSON object on each line
+  by_pupil: Bool,         // show each pupil's credit for each exercise, not every attempt
   report: cli.File?,      // save a web page that draws the missing and extra pieces
 }
 
@@ -23,12 +25,14 @@ Options is cli.Cli {
 // Each holds the message for the user.
 type Failure = bad_input(Text) | lost_output(Text)
 
-fn remark_files(options: Options) -> Results {
+fn read_exercises(options: Options) -> Map<Text, Exercise> {
   source = io.read(options.exercises.path()) catch e { fail Failure.bad_input("{e}") }
-  by_name = exercises.read_all(source) catch problem {
+  exercises.read_all(source) catch problem {
     fail Failure.bad_input("{options.exercises}: {problem.message()}")
   }
+}
 
+fn remark_submissions(options: Options, by_name: Map<Text, Exercise>) -> Results {
   var results = Results.new(), line_number = 0
   io.reader(options.submissions.path()).each_line(line => {
     line_number += 1
@@ -52,7 +56,9 @@ fn refuse_to_overwrite_input(options: Options) {
 
 fn run(options: Options) -> u8 {
   refuse_to_overwrite_input(options)
-  results = remark_files(options)
+  by_name = read_exercises(options)
+  results = remark_submissions(options, by_name)
+  register = Register.of(results.rows, by_name.keys())
   for skipped in results.skipped { complain("skipped line {skipped.line}: {skipped.reason}") }
 
   // The report comes first, so that it's saved even if the table's reader goes away.
@@ -62,9 +68,13 @@ fn run(options: Options) -> u8 {
     }
   }
 
-  io.write_stdout(summary.text(results)) catch e {
-    fail Failure.lost_output("the output is incomplete: {e}")
+  printed = if options.by_pupil {
+    summary.entries_text(register.in_order(), results.skipped)
+  } else {
+    summary.text(results)
   }
+
+  io.write_stdout(printed) catch e { fail Failure.lost_output("the output is incomplete: {e}") }
 
   if results.skipped.is_empty() { 0 } else { 1 }
 }

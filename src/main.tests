@@ -1,6 +1,8 @@
 // These tests run the real main, and the real Python module, on a simulated machine.
+import json
 import server/scenarios { CommandResult, check_all_or_nothing, read_file, run_command, write_file }
 import ./reading { between }
+import ./remarking { Submission }
 
 const sample_exercises: [u8] = embed "../sample/exercises.json"
 const sample_submissions: [u8] = embed "../sample/submissions.jsonl"
@@ -216,5 +218,113 @@ test "one very long name doesn't pad the other rows" with scenarios {
     printed = run_command("exercises work").stdout.lines().map(line => copy line)
     expect printed[1] == "   1  Ada    square    pass  pass"
     expect printed[9] == "   9  {held_key}  square  fail  fail  4 missing pieces"
+  })
+}
+
+const just_a_line = `[{"name": "line", "answer": "forward 10"}]`
+
+// Each attempt is a pupil, an exercise and the moves.
+fn write_work(attempts: [(Str, Str, Str)]) {
+  lines = attempts.map(((pupil, exercise, moves)) => {
+    json.encode(Submission { pupil, exercise, moves })
+  })
+
+  write_file("work", lines.join("\n"))
+}
+
+test "by pupil, there's a row for each entry, in the exercises' order" with scenarios {
+  with_tool(() => {
+    write_work([
+      ("Ben", "flag", "forward 6 right 135 forward 3 right 135 forward 3"),
+      ("Ada", "square", "left 90 repeat 4 [forward 4 right 90]"),
+      ("Ben", "square", "repeat 3 [forward 4 left 90]"),
+      ("Ada", "square", "repeat 4 [forward 4 left 90]"),
+      ("Ben", "square", "left 90 repeat 4 [forward 4 right 90]"),
+      ("Ada", "flag", "left 90 forward 6"),
+      ("Ben", "square", "fowrard 4"),
+      ("Ben", "square", "forward 4"),
+    ])
+    expect run_command("exercises work --by-pupil") == CommandResult {
+      stdout: """
+        Line  Pupil  Exercise  Tries  Old   New   Notes
+           5  Ben    square        4  fail  pass
+           1  Ben    flag          1  fail  pass  allowing a 270° left turn
+           2  Ada    square        2  pass  pass
+           6  Ada    flag          1  fail  fail  2 missing pieces
+
+        Keeps credit: 1. Gains credit: 2. No credit yet: 1. Loses credit: 0. Not marked: 0.
+
+        """,
+    }
+  })
+}
+
+test "by pupil, the closest failing attempt is shown" with scenarios {
+  with_tool(() => {
+    write_file("exercises", just_a_line)
+    write_work([
+      ("Ada", "line", "penup forward 1 pendown forward 8"),
+      ("Ada", "line", "forward 5"),
+      ("Ben", "line", "forward 16"),
+      ("Ben", "line", "forward 9"),
+      ("Cy", "line", "back 1 forward 12"),
+      ("Cy", "line", "forward 13"),
+      ("Dev", "line", "forward 9"),
+      ("Dev", "line", "penup forward 1 pendown forward 9"),
+      ("Dev", "line", "forward 2"),
+    ])
+    expect run_command("exercises work --by-pupil") == CommandResult {
+      stdout: """
+        Line  Pupil  Exercise  Tries  Old   New   Notes
+           1  Ada    line          2  fail  fail  2 missing pieces
+           3  Ben    line          2  fail  fail  1 extra piece
+           5  Cy     line          2  fail  fail  2 extra pieces
+           8  Dev    line          3  fail  fail  1 missing piece
+
+        Keeps credit: 0. Gains credit: 0. No credit yet: 4. Loses credit: 0. Not marked: 0.
+
+        """,
+    }
+  })
+}
+
+test "by pupil, blank and unmarked attempts are shown last of all" with scenarios {
+  with_tool(() => {
+    write_file("exercises", just_a_line)
+    write_work([
+      ("Ada", "line", "left 90 forward 10"),
+      ("Ada", "line", "penup forward 10"),
+      ("Ada", "line", "hop"),
+      ("Ben", "line", ""),
+      ("Ben", "line", "forward 0"),
+      ("Ben", "line", "forward"),
+      ("Cy", "line", "forward"),
+      ("Cy", "line", "fowrard 10"),
+    ])
+    expect run_command("exercises work --by-pupil") == CommandResult {
+      stdout: """
+        Line  Pupil  Exercise  Tries  Old   New   Notes
+           1  Ada    line          3  fail  fail  1 missing piece, 1 extra piece
+           5  Ben    line          3  fail  fail  1 missing piece
+           8  Cy     line          2  -     -     "fowrard" isn't a command
+
+        Keeps credit: 0. Gains credit: 0. No credit yet: 2. Loses credit: 0. Not marked: 1.
+
+        """,
+    }
+  })
+}
+
+test "by pupil, Tries is aligned right, and a very long name pads no other row" with scenarios {
+  with_tool(() => {
+    held_key = "a".repeat(61)
+    write_work(
+      List.filled(12, ("Ada"[..], "square"[..], "hop"[..])) + [(held_key[..], "square"[..], ""[..])]
+    )
+    expect run_command("exercises work --by-pupil").stdout.lines()[..3] == [
+      "Line  Pupil  Exercise  Tries  Old  New  Notes",
+      `  12  Ada    square       12  -    -    "hop" isn't a command`,
+      "  13  {held_key}  square  1  fail  fail  4 missing pieces",
+    ]
   })
 }

@@ -75,14 +75,14 @@ fn remark(exercise: Exercise, moves: Str) -> Outcome {
   :marked(Marked { drawing, passed_before, mark })
 }
 
-// How the new mark compares with the old. No work should ever be `now_fails`, but the summary
-// counts it so that the teacher can see that.
-pub table Change | title: Str {
-  still_passes   | "Still passes"
-  now_passes     | "Now passes"
-  still_fails    | "Still fails"
-  now_fails      | "Now fails"
-  not_marked     | "Not marked"
+// How the new mark compares with the old, for an attempt or an entry. No work should ever be
+// `now_fails`, but the summary counts it so that the teacher can see that.
+pub table Change | title: Str     | entry_title: Str | old_mark: Str | new_mark: Str {
+  still_passes   | "Still passes" | "Keeps credit"   | "pass"        | "pass"
+  now_passes     | "Now passes"   | "Gains credit"   | "fail"        | "pass"
+  still_fails    | "Still fails"  | "No credit yet"  | "fail"        | "fail"
+  now_fails      | "Now fails"    | "Loses credit"   | "pass"        | "fail"
+  not_marked     | "Not marked"   | "Not marked"     | "-"           | "-"
 }
 
 pub table Change.between(passed_before: Bool, passes_now: Bool) -> Change {

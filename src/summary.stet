@@ -1,9 +1,10 @@
 // The comparison of old and new marks, in words.
 import unicode
+import ./entries { Entry }
 import ./grid { Shift }
 import ./ink { Run }
 import ./placement { Placement }
-import ./remarking { Change, Outcome, Results }
+import ./remarking { Change, Outcome, Results, Skipped }
 
 const longest_aligned_name = 60  // characters
 
@@ -11,24 +12,46 @@ const longest_aligned_name = 60  // characters
 pub fn text(results: Results) -> Text {
   var rows: List<List<Text>> = [["Line", "Pupil", "Exercise", "Old", "New", "Notes"]]
   for row in results.rows {
-    (before, now) = match row.outcome {
-      :marked(marked) => (word(marked.passed_before), word(marked.mark is :passed(_)))
-      :not_run(_) => ("-", "-")
-    }
-
-    work = row.submission
-    rows.push(["{row.line}", work.pupil, work.exercise, before, now, notes(row.outcome)])
+    (work, change) = (row.submission, row.outcome.change())
+    rows.push([
+      "{row.line}",
+      work.pupil,
+      work.exercise,
+      change.old_mark,
+      change.new_mark,
+      notes(row.outcome),
+    ])
   }
 
-  "{aligned(rows)}\n{totals(results)}\n"
+  "{aligned(rows, [:right])}\n{totals(results)}\n"
+}
+
+// Returns a row for each entry, and then the totals.
+pub fn entries_text(listed: [Entry], skipped: [Skipped]) -> Text {
+  var rows: List<List<Text>> = [["Line", "Pupil", "Exercise", "Tries", "Old", "New", "Notes"]]
+  for entry in listed {
+    row = entry.counted()
+    (work, change) = (row.submission, entry.change())
+    rows.push([
+      "{row.line}",
+      work.pupil,
+      work.exercise,
+      "{entry.attempts.size}",
+      change.old_mark,
+      change.new_mark,
+      notes(row.outcome),
+    ])
+  }
+
+  "{aligned(rows, [:right, :left, :left, :right])}\n{entries_totals(listed, skipped)}\n"
 }
 
 // A row with a very long name is laid out alone, apart from its number, so that the other rows
 // aren't padded to match it.
-fn aligned(rows: [List<Text>]) -> Text {
+fn aligned(rows: [List<Text>], alignments: [unicode.Align]) -> Text {
   in_columns = rows.map(row => if has_long_name(row) { copy row[..1] } else { row })
   var printed = ""
-  for at, line in unicode.format_table(in_columns, [:right]).lines() {
+  for at, line in unicode.format_table(in_columns, alignments).lines() {
     rest = if has_long_name(rows[at]) {
       "  {unicode.format_table([copy rows[at][1..]], [])}"
     } else {
@@ -46,13 +69,19 @@ fn has_long_name(row: [Text]) -> Bool {
   max(pupil.char_count(), exercise.char_count()) > longest_aligned_name
 }
 
-fn word(has_passed: Bool) -> Str {
-  if has_passed { "pass" } else { "fail" }
+pub fn totals(results: Results) -> Text {
+  totals_line(results.skipped, change => "{change.title}: {results.count(change)}.")
 }
 
-pub fn totals(results: Results) -> Text {
-  var counts: List<Text> = Change.all.map(change => "{change.title}: {results.count(change)}.")
-  if not results.skipped.is_empty() { counts.push("Lines skipped: {results.skipped.size}.") }
+pub fn entries_totals(listed: [Entry], skipped: [Skipped]) -> Text {
+  totals_line(skipped, change => {
+    "{change.entry_title}: {listed.count(entry => entry.change() == change)}."
+  })
+}
+
+fn totals_line(skipped: [Skipped], total: fn(Change) -> Text) -> Text {
+  var counts = Change.all.map(total)
+  if not skipped.is_empty() { counts.push("Lines skipped: {skipped.size}.") }
   counts.join(" ")
 }
 

@@ -1,0 +1,32 @@
+// The pupils, the exercises and their entries. The table, the report and the gradebook all read
+// this one record, so that they agree.
+import ./entries { Entry, Names }
+import ./remarking { Row }
+
+pub type Register {
+  pub readonly pupils: List<Text>,
+  pub readonly exercises: List<Text>,
+  pub readonly by_names: Map<Names, Entry>,
+}
+
+// Pupils come in the order of their first attempts.
+pub fn Register.of(rows: [Row], exercises: [Text]) -> Register {
+  var pupils = Set<Text>()
+  for row in rows { pupils.add(row.submission.pupil) }
+  Register { pupils: pupils.keys(), exercises: copy exercises, by_names: entries.gather(rows) }
+}
+
+// Returns the entries in the pupils' order, and each pupil's in the exercises' order.
+pub fn Register.in_order(self) -> List<Entry> {
+  (pupil_at, exercise_at) = (positions(@pupils), positions(@exercises))
+  @by_names.values().sorted_by(entry => {
+    work = entry.attempts[0].submission
+    (pupil_at[work.pupil], exercise_at[work.exercise])
+  })
+}
+
+fn positions(names: [Text]) -> Map<Text, Int> {
+  var by_name = Map<Text, Int>()
+  for at, name in names { by_name[name] = at }
+  by_name
+}
