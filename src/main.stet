@@ -63,7 +63,13 @@ fn run(options: Options) -> u8 {
 
   // The report comes first, so that it's saved even if the table's reader goes away.
   if options.report is some(out) {
-    io.save_or_print(out.path(), add => add(report.page(results).text())) catch e {
+    page = if options.by_pupil {
+      report.entries_page(register.in_order(), results.skipped)
+    } else {
+      report.page(results)
+    }
+
+    io.save_or_print(out.path(), add => add(page.text())) catch e {
       fail Failure.lost_output("the report wasn't saved: {e}")
     }
   }

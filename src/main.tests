@@ -328,3 +328,42 @@ test "by pupil, Tries is aligned right, and a very long name pads no other row" 
     ]
   })
 }
+
+const square_and_line = `
+  [{"name": "square", "answer": "repeat 4 [forward 4 left 90]"},
+   {"name": "line", "answer": "forward 10"}]
+  `
+
+test "by pupil, a skipped line belongs to no entry" with scenarios {
+  with_tool(() => {
+    write_file("exercises", square_and_line)
+    write_file(
+      "work",
+      `
+        {"pupil": "Ben", "exercise": "circle", "moves": "repeat 4 [forward 4 left 90]"}
+        {"pupil": "Ada", "exercise": "line", "moves": "forward 9"}
+
+        {"pupil": "Ada", "exercise": "line", "moves": "forw
+        {"pupil": "Ben", "exercise": "square", "moves": "repeat 4 [forward 4 left 90]"}
+        {"pupil": "Ada", "exercise": "line", "moves": "forward 4 forward 6"}
+        `,
+    )
+    totals = "Keeps credit: 1. Gains credit: 1. No credit yet: 0. Loses credit: 0. Not marked: 0. "
+      + "Lines skipped: 2."
+    expect run_command("exercises work --by-pupil --report page") == CommandResult {
+      exit_code: 1,
+      stdout: """
+        Line  Pupil  Exercise  Tries  Old   New   Notes
+           6  Ada    line          2  fail  pass
+           5  Ben    square        1  pass  pass
+
+        {totals}
+
+        """,
+      stderr: run_command("exercises work").stderr,
+    }
+
+    expect saved_report().contains("<p>{totals}</p>")
+    expect between(saved_report(), "Skipped line ", ":") == ["1", "4"]
+  })
+}

@@ -1,5 +1,6 @@
-// The teacher's page, which has a card for each submission.
+// The teacher's page, which has a card for each submission, or for each entry.
 import markup
+import ./entries { Entry }
 import ./ink { Ink, Run }
 import ./picture
 import ./remarking { Change, Marked, Results, Row, Skipped }
@@ -23,10 +24,28 @@ pub fn page(results: Results) -> Html {
   claim every row in results.rows { result.text().contains(card(row).text()) }
   claim every skipped in results.skipped { result.text().contains(notice(skipped).text()) }
 
-  var html: Html = "{head}<p>{summary.totals(results)}</p>\n"
-  for skipped in results.skipped { html.add(notice(skipped)) }
+  var html = opening(summary.totals(results), results.skipped)
   for change in section_order { html.add(section(change, results.rows)) }
   html.add("</html>\n")
+  html
+}
+
+pub fn entries_page(listed: [Entry], skipped: [Skipped]) -> Html {
+  // Every entry has its card, and every skipped line is named.
+  claim every entry in listed { result.text().contains(entry_card(entry).text()) }
+  claim every line in skipped { result.text().contains(notice(line).text()) }
+
+  var html = opening(summary.entries_totals(listed, skipped), skipped)
+  for change in section_order { html.add(entries_section(change, listed)) }
+  html.add("</html>\n")
+  html
+}
+
+fn opening(totals: Str, skipped: [Skipped]) -> Html {
+  claim every line in skipped { result.text().contains(notice(line).text()) }
+
+  var html: Html = "{head}<p>{totals}</p>\n"
+  for line in skipped { html.add(notice(line)) }
   html
 }
 
@@ -47,7 +66,36 @@ fn section(change: Change, rows: [Row]) -> Html {
   html
 }
 
-fn card(row: Row) -> Html {
+fn entries_section(change: Change, listed: [Entry]) -> Html {
+  claim every entry in listed {
+    if entry.change() == change { result.text().contains(entry_card(entry).text()) }
+  }
+
+  if not listed.any(entry => entry.change() == change) { return "" }
+  var html: Html = "<h2>{change.entry_title}</h2>\n<section>\n"
+  for entry in listed {
+    if entry.change() == change { html.add(entry_card(entry)) }
+  }
+
+  html.add("</section>\n")
+  html
+}
+
+fn entry_card(entry: Entry) -> Html {
+  counted = entry.counted()
+  others = entry.attempts.map(row => row.line).filter(line => line != counted.line)
+  card(counted, other_attempts(others))
+}
+
+fn other_attempts(lines: [Int]) -> Html {
+  match lines {
+    [] => ""
+    [line] => "<p>Other attempt: line {line}</p>"
+    else => "<p>Other attempts: lines {lines.map(line => "{line}").join(", ")}</p>"
+  }
+}
+
+fn card(row: Row, footnote: Html = "") -> Html {
   claim if row.outcome is :marked(marked) {
     result.text().contains(drawing(marked, row.submission.pupil).text())
   }
@@ -63,7 +111,7 @@ fn card(row: Row) -> Html {
     <article>
     <h3>{work.pupil} <small>{work.exercise}, line {row.line}</small></h3>
     {shown}
-    <p>{notes}</p>
+    <p>{notes}</p>{footnote}
     <details><summary>Moves</summary><pre>{work.moves}</pre></details>
     </article>
 

@@ -5,6 +5,7 @@ import ./grid { Stroke }
 import ./old_checker { OldChecker }
 import ./placement { Leeway }
 import ./reading { between }
+import ./register { Register }
 import ./remarking { Submission }
 import ./sketches { Scribble, enlarged, moves_for, steps_of, stroke, strokes_of }
 
@@ -127,4 +128,36 @@ test "the dot at the pen's start doesn't hide a square's last step" {
   [_, y1, _, y2] = numbers(path_of(html, class)) else panic("not one piece")
   expect (y2 - y1).abs() < 2.5
   expect between(picture_of(html), `class="start"`, "</svg>")[0].contains("class=\"{class}\"")
+}
+
+test "an entry's card has the attempt that counts, its pieces and the other attempts' lines" {
+  by_name = exercises.read_all(`[{"name": "line", "answer": "forward 10"}]`)
+  var results = Results.new()
+  OldChecker.accepts.answer_next(true)  // Only a fault in the old checker can lose Ann her credit.
+  attempts = [
+    ("Ann", "forward 1"),
+    ("Bo", "forward 10"),
+    ("Cy", "forward 5 forward 5"),
+    ("Di", "hop"),
+    ("Ed", "forward 2"),
+    ("Ed", "penup forward 1 pendown forward 8 left 90 forward 3"),
+    ("Bo", "forward 9"),
+    ("Ed", "hop"),
+  ]
+
+  for at, (pupil, moves) in attempts {
+    results.add(by_name, at + 1, json.encode(Submission { pupil, exercise: "line", moves }))
+  }
+
+  html = entries_page(Register.of(results.rows, ["line"]).in_order(), []).into_text()
+  expect between(html, "<h2>", "</h2>")
+    == ["Loses credit", "No credit yet", "Not marked", "Gains credit", "Keeps credit"]
+  expect between(html, "<h3>", " ") == ["Ann", "Ed", "Di", "Cy", "Bo"]
+  expect between(html, ", line ", "<") == ["1", "6", "4", "3", "2"]
+  expect between(html, "<p>Other ", "<") == ["attempts: lines 5, 8", "attempt: line 7"]
+
+  eds = between(html, "<article>", "</article>")[1]
+  (missing, extra) = ([stroke(0, 0, 1, 0), stroke(9, 0, 10, 0)], [stroke(9, 0, 9, 3)])
+  expect listed(eds, "Missing") == missing and pictured(eds, "missing") == missing
+  expect listed(eds, "Extra") == extra and pictured(eds, "extra") == extra
 }
