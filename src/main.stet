@@ -1,9 +1,10 @@
-// fairmark EXERCISES SUBMISSIONS [--by-pupil] [--report FILE]
+// fairmark EXERCISES SUBMISSIONS [--by-pupil] [--class FILE] [--report FILE]
 //
 // Marks saved drawings again, and compares each new mark with the old checker's.
 import cli
 import io
 import system
+import ./class_list
 import ./exercises { Exercise }
 import ./register { Register }
 import ./remarking { Results }
@@ -15,11 +16,15 @@ data Options {
   exercises: cli.File,    // a JSON list of the exercises
   submissions: cli.File,  // the saved work, as one JSON object on each line
   by_pupil: Bool,         // show each pupil's credit for each exercise, not every attempt
+  class: cli.File?,       // a JSON list of the pupils' names, which come first
   report: cli.File?,      // save a web page that draws the missing and extra pieces
 }
 
 Options is cli.Cli {
-  exercises as "EXERCISES", submissions as "SUBMISSIONS", report as "--report FILE"
+  exercises as "EXERCISES",
+  submissions as "SUBMISSIONS",
+  class as "--class FILE",
+  report as "--report FILE"
 }
 
 // Each holds the message for the user.
@@ -29,6 +34,14 @@ fn read_exercises(options: Options) -> Map<Text, Exercise> {
   source = io.read(options.exercises.path()) catch e { fail Failure.bad_input("{e}") }
   exercises.read_all(source) catch problem {
     fail Failure.bad_input("{options.exercises}: {problem.message()}")
+  }
+}
+
+fn read_class(options: Options) -> Set<Text>? {
+  file = try options.class
+  source = io.read(file.path()) catch e { fail Failure.bad_input("{e}") }
+  class_list.read_all(source) catch problem {
+    fail Failure.bad_input("{file}: {problem.message()}")
   }
 }
 
@@ -44,9 +57,15 @@ fn remark_submissions(options: Options, by_name: Map<Text, Exercise>) -> Results
   results
 }
 
+fn Options.inputs(self) -> List<Path> {
+  var paths: List<Path> = [@exercises.path(), @submissions.path()]
+  if @class is some(file) { paths.push(file.path()) }
+  paths
+}
+
 fn refuse_to_overwrite_input(options: Options) {
   out = options.report else return
-  for input in [options.exercises.path(), options.submissions.path()] {
+  for input in options.inputs() {
     is_input = io.is_same_file(out.path(), input) catch e { fail Failure.bad_input("{e}") }
     if is_input {
       fail Failure.bad_input("the report would overwrite {out}, which is an input")
@@ -57,9 +76,15 @@ fn refuse_to_overwrite_input(options: Options) {
 fn run(options: Options) -> u8 {
   refuse_to_overwrite_input(options)
   by_name = read_exercises(options)
+  class = read_class(options)
   results = remark_submissions(options, by_name)
-  register = Register.of(results.rows, by_name.keys())
+  register = Register.of(results.rows, by_name.keys(), class else Set())
   for skipped in results.skipped { complain("skipped line {skipped.line}: {skipped.reason}") }
+  if class is some(listed) {
+    for pupil in register.pupils {
+      if not listed.has(pupil) { complain("\"{pupil}\" isn't on the class list") }
+    }
+  }
 
   // The report comes first, so that it's saved even if the table's reader goes away.
   if options.report is some(out) {

@@ -110,10 +110,11 @@ test "a child can't put markup in the report" with scenarios {
 }
 
 test "the report never overwrites an input" with scenarios {
-  input = each("exercises", "work")
+  input = each("exercises", "work", "class")
   with_tool(() => {
+    write_file("class", "[]")
     before = read_file(input)
-    expect run_command("exercises work --report ./{input}") == CommandResult {
+    expect run_command("exercises work --class class --report ./{input}") == CommandResult {
       exit_code: 2,
       stderr: "fairmark: the report would overwrite ./{input}, which is an input\n",
     }
@@ -365,5 +366,56 @@ test "by pupil, a skipped line belongs to no entry" with scenarios {
 
     expect saved_report().contains("<p>{totals}</p>")
     expect between(saved_report(), "Skipped line ", ":") == ["1", "4"]
+  })
+}
+
+test "the class comes first in the entries only, and each other pupil gets one warning"
+    with scenarios {
+  with_tool(() => {
+    write_file("exercises", just_a_line)
+    write_file("class", `["Cy", "Ada", "Ben"]`)
+    write_work([
+      ("Ben", "line", "forward 10"),
+      ("ada", "line", "forward 5 forward 5"),
+      ("Ada", "line", "forward 9"),
+      ("ada", "line", "hop"),
+    ])
+    warning = "fairmark: \"ada\" isn't on the class list\n"
+    expect run_command("exercises work --class class")
+      == CommandResult { stdout: run_command("exercises work").stdout, stderr: warning }
+    expect run_command("exercises work --class class --by-pupil") == CommandResult {
+      stdout: """
+        Line  Pupil  Exercise  Tries  Old   New   Notes
+           3  Ada    line          1  fail  fail  1 missing piece
+           1  Ben    line          1  pass  pass
+           2  ada    line          2  fail  pass
+
+        Keeps credit: 1. Gains credit: 1. No credit yet: 1. Loses credit: 0. Not marked: 0.
+
+        """,
+      stderr: warning,
+    }
+  })
+}
+
+test "a class list that can't be used stops the run" with scenarios {
+  with_tool(() => {
+    command = "exercises work --by-pupil --class class --report page"
+    expect run_command(command)
+      == CommandResult { exit_code: 2, stderr: "fairmark: \"class\": no such file or folder\n" }
+
+    write_file("class", `["Ada", "Ben", "Ada"]`)
+    expect run_command(command) == CommandResult {
+      exit_code: 2,
+      stderr: "fairmark: class: \"Ada\" is on the class list twice\n",
+    }
+
+    for malformed in ["", "null", `"Ada"`, `{"Ada": 1}`, `["Ada", 1]`, `["Ada", null]`, `["Ada"`] {
+      write_file("class", malformed)
+      ran = run_command(command)
+      expect ran.exit_code == 2 and ran.stdout == "" and ran.stderr.starts_with("fairmark: class: ")
+    }
+
+    expect read_file("page") is none
   })
 }

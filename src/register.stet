@@ -9,9 +9,9 @@ pub type Register {
   pub readonly by_names: Map<Names, Entry>,
 }
 
-// Pupils come in the order of their first attempts.
-pub fn Register.of(rows: [Row], exercises: [Text]) -> Register {
-  var pupils = Set<Text>()
+// The class comes first, and other pupils follow in the order of their first attempts.
+pub fn Register.of(rows: [Row], exercises: [Text], class: Set<Text> = Set()) -> Register {
+  var pupils = copy class
   for row in rows { pupils.add(row.submission.pupil) }
   Register { pupils: pupils.keys(), exercises: copy exercises, by_names: entries.gather(rows) }
 }
