@@ -1,11 +1,13 @@
-// fairmark EXERCISES SUBMISSIONS [--by-pupil] [--class FILE] [--report FILE]
+// fairmark EXERCISES SUBMISSIONS [--by-pupil] [--class FILE] [--report FILE] [--gradebook FILE]
 //
 // Marks saved drawings again, and compares each new mark with the old checker's.
 import cli
+import file_details
 import io
 import system
 import ./class_list
 import ./exercises { Exercise }
+import ./gradebook
 import ./register { Register }
 import ./remarking { Results }
 import ./report
@@ -18,13 +20,15 @@ data Options {
   by_pupil: Bool,         // show each pupil's credit for each exercise, not every attempt
   class: cli.File?,       // a JSON list of the pupils' names, which come first
   report: cli.File?,      // save a web page that draws the missing and extra pieces
+  gradebook: cli.File?,   // save each pupil's credit as CSV, for a spreadsheet
 }
 
 Options is cli.Cli {
   exercises as "EXERCISES",
   submissions as "SUBMISSIONS",
   class as "--class FILE",
-  report as "--report FILE"
+  report as "--report FILE",
+  gradebook as "--gradebook FILE"
 }
 
 // Each holds the message for the user.
@@ -73,11 +77,44 @@ fn refuse_to_overwrite_input(options: Options) {
   }
 }
 
+// Call this once the inputs have been read, so that a path that can't be looked up is an output's.
+fn refuse_misplaced_gradebook(options: Options) {
+  out = options.gradebook else return
+  for input in options.inputs() {
+    is_input = io.is_same_file(out.path(), input) catch e { fail unsaved("gradebook", e) }
+    if is_input {
+      fail Failure.bad_input("the gradebook would overwrite {out}, which is an input")
+    }
+  }
+
+  page = options.report else return
+  is_report = is_same_output(out.path(), page.path()) catch e { fail unsaved("gradebook", e) }
+  if is_report {
+    fail Failure.bad_input("the gradebook would overwrite {out}, which is the report")
+  }
+}
+
+// Neither file has to exist yet, and either path may be a link to where it will be saved.
+fn is_same_output(first: Path, second: Path) -> Bool {
+  if io.stat(first) is not none or io.stat(second) is not none {
+    return io.is_same_file(first, second)
+  }
+
+  (a, b) = (file_details.resolve_link(first), file_details.resolve_link(second))
+  io.is_within(a, b) and io.is_within(b, a)
+}
+
+fn unsaved(output: Str, error: io.Error) -> Failure {
+  :lost_output("the {output} wasn't saved: {error}")
+}
+
 fn run(options: Options) -> u8 {
   refuse_to_overwrite_input(options)
   by_name = read_exercises(options)
   class = read_class(options)
   results = remark_submissions(options, by_name)
+  refuse_misplaced_gradebook(options)
+
   register = Register.of(results.rows, by_name.keys(), class else Set())
   for skipped in results.skipped { complain("skipped line {skipped.line}: {skipped.reason}") }
   if class is some(listed) {
@@ -86,7 +123,7 @@ fn run(options: Options) -> u8 {
     }
   }
 
-  // The report comes first, so that it's saved even if the table's reader goes away.
+  // The files come first, so that they're saved even if the table's reader goes away.
   if options.report is some(out) {
     page = if options.by_pupil {
       report.entries_page(register.in_order(), results.skipped)
@@ -94,8 +131,12 @@ fn run(options: Options) -> u8 {
       report.page(results)
     }
 
-    io.save_or_print(out.path(), add => add(page.text())) catch e {
-      fail Failure.lost_output("the report wasn't saved: {e}")
+    io.save_or_print(out.path(), add => add(page.text())) catch e { fail unsaved("report", e) }
+  }
+
+  if options.gradebook is some(out) {
+    io.save_or_print(out.path(), add => add(gradebook.text(register))) catch e {
+      fail unsaved("gradebook", e)
     }
   }
 

@@ -419,3 +419,99 @@ test "a class list that can't be used stops the run" with scenarios {
     expect read_file("page") is none
   })
 }
+
+fn saved_gradebook() -> Text { read_file("marks") else panic("there's no gradebook") }
+
+test "the options combine, and the gradebook replaces an older one" with scenarios {
+  with_tool(() => {
+    write_file("exercises", square_and_line)
+    write_file("class", `["Lee, Jo", "Chloé"]`)
+    write_file("marks", "last term's gradebook")
+    write_work([
+      ("=1+1", "line", "forward 10"),
+      ("Chloé", "line", "forward 7"),
+      ("=1+1", "square", "repeat 4 [forward 4 left 90"),
+      ("Chloé", "square", "left 90 repeat 4 [forward 4 right 90]"),
+      ("Chloé", "square", "forward 4"),
+    ])
+    ran = run_command("exercises work --by-pupil --class class --gradebook marks --report page")
+    expect ran == CommandResult {
+      stdout: """
+        Line  Pupil  Exercise  Tries  Old   New   Notes
+           4  Chloé  square        2  fail  pass
+           2  Chloé  line          1  fail  fail  1 missing piece
+           3  =1+1   square        1  -     -     a repeat has no ]
+           1  =1+1   line          1  pass  pass
+
+        Keeps credit: 1. Gains credit: 1. No credit yet: 1. Loses credit: 0. Not marked: 1.
+
+        """,
+      stderr: "fairmark: \"=1+1\" isn't on the class list\n",
+    }
+
+    expect saved_report().count("<article>") == 4
+    expect saved_gradebook()
+      == "\u{feff}Pupil,square,line,Total\r\n\"Lee, Jo\",,,0\r\nChloé,1,0,1\r\n'=1+1,?,1,1\r\n"
+  })
+}
+
+test "the gradebook follows the class list, and the table of attempts doesn't" with scenarios {
+  with_tool(() => {
+    write_file("exercises", just_a_line)
+    write_file("class", `["Ada", "Ben"]`)
+    write_work([
+      ("Ben", "line", "forward 10"),
+      ("ada", "line", "forward 5 forward 5"),
+      ("Ada", "line", "forward 9"),
+    ])
+    expect run_command("exercises work --class class --gradebook marks") == CommandResult {
+      stdout: """
+        Line  Pupil  Exercise  Old   New   Notes
+           1  Ben    line      pass  pass
+           2  ada    line      fail  pass
+           3  Ada    line      fail  fail  1 missing piece
+
+        Still passes: 1. Now passes: 1. Still fails: 1. Now fails: 0. Not marked: 0.
+
+        """,
+      stderr: "fairmark: \"ada\" isn't on the class list\n",
+    }
+
+    expect saved_gradebook() == "\u{feff}Pupil,line,Total\r\nAda,0,0\r\nBen,1,1\r\nada,1,1\r\n"
+  })
+}
+
+test "nothing is written if the gradebook names an input or the report" with scenarios {
+  (name, role) = each(
+    ("exercises", "an input"),
+    ("work", "an input"),
+    ("class", "an input"),
+    ("page", "the report"),
+  )
+  with_tool(() => {
+    write_file("class", "[]")
+    before = read_file(name)
+    expect run_command("exercises work --class class --report page --gradebook ./{name}")
+      == CommandResult {
+        exit_code: 2,
+        stderr: "fairmark: the gradebook would overwrite ./{name}, which is {role}\n",
+      }
+
+    expect read_file(name) == before and read_file("page") is none
+  })
+}
+
+test "a gradebook that can't be saved is lost output" with scenarios {
+  path = each("nowhere/marks", "work/marks")
+  with_tool(() => {
+    ran = run_command("exercises work --gradebook {path}")
+    expect ran.exit_code == 3 and ran.stderr.starts_with("fairmark: the gradebook wasn't saved: ")
+  })
+}
+
+test "whatever fails, the gradebook is the old one or the new one" with scenarios {
+  with_tool(() => {
+    write_file("marks", "last term's gradebook")
+    check_all_or_nothing("exercises work --gradebook marks")
+  })
+}
