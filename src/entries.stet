@@ -11,6 +11,8 @@ pub type Entry { pub readonly attempts: List<read Row> }
 
 // Returns the entries in the order of their first attempts.
 pub fn gather(rows: [Row]) -> Map<Names, Entry> {
+  claim is_gathered(rows, result)
+
   var by_names = Map<Names, Entry>()
   for row in rows {
     names: Names = (row.submission.pupil, row.submission.exercise)
@@ -20,8 +22,35 @@ pub fn gather(rows: [Row]) -> Map<Names, Entry> {
   by_names
 }
 
+// Every attempt has an entry. That holds the attempts with just its names, each once and in order.
+pub spec fn is_gathered(rows: [Row], by_names: Map<Names, Entry>) -> Bool {
+  (every row in rows {
+    by_names.has((row.submission.pupil, row.submission.exercise))
+  })
+    and every names, entry in by_names {
+      entry.attempts.size > 0
+        and entry.attempts == rows.filter(row => is_own(row, names.0, names.1))
+    }
+}
+
+pub spec fn is_own(row: Row, pupil: Str, exercise: Str) -> Bool {
+  row.submission.pupil == pupil and row.submission.exercise == exercise
+}
+
+pub spec fn passes(row: Row) -> Bool {
+  row.outcome is :marked(marked) and marked.mark is :passed(_)
+}
+
+pub spec fn passed_before(row: Row) -> Bool {
+  row.outcome is :marked(marked) and marked.passed_before
+}
+
 // Each mark is the best that any attempt got, so the two may come from different attempts.
 pub fn Entry.change(self) -> Change {
+  claim (result is :still_passes | :now_passes) == any row in @attempts { passes(row) }
+  claim (result is :still_passes | :now_fails) == any row in @attempts { passed_before(row) }
+  claim (result is :not_marked) == every row in @attempts { row.outcome is :not_run(_) }
+
   if not @attempts.any(row => row.outcome is :marked(_)) { return :not_marked }
   Change.between(
     @attempts.any(row => row.outcome.passed_before()),
@@ -31,6 +60,12 @@ pub fn Entry.change(self) -> Change {
 
 // Returns the attempt that counts.
 pub fn Entry.counted(self) -> read Row {
+  claim any row in @attempts { row == result }
+
+  // An entry with credit shows its earliest pass, and any other shows work with the entry's mark.
+  claim if @attempts.first_where(row => passes(row)) is some(earliest) { result == earliest }
+  claim result.outcome.change().new_mark == @change().new_mark
+
   var best: read Row = @attempts[0]
   for row in @attempts[1..] {
     if best.outcome.passes_now() { break }

@@ -1,7 +1,11 @@
 // Each pupil's credit for each exercise, as CSV for a spreadsheet.
 import csv
 import unicode
+import ./entries { is_own, passes }
+import ./exercises { Exercise }
+import ./marking
 import ./register { Register }
+import ./remarking { Row }
 
 // Without this, Excel misreads letters that aren't ASCII.
 const byte_order_mark = "\u{feff}"
@@ -36,4 +40,67 @@ fn name_cell(name: Str) -> Text {
 fn could_run_as_formula(name: Str) -> Bool {
   name.chars.first() is some('\t' | '\r' | '\n')
     or unicode.trim(name).chars.first() is some('=' | '+' | '-' | '@' | '＝' | '＋' | '－' | '＠')
+}
+
+// A cell shows credit exactly when one of that pupil's own attempts at that exercise passes, and is
+// empty only if there were none. Neither depends on the order of the rows.
+pub proof fn credit_is_earned(
+  rows: [Row],
+  exercises: [Text],
+  class: Set<Text>,
+  pupil: Str,
+  exercise: Str,
+) {
+  claim if mark_cell(Register.of(rows, exercises, class), pupil, exercise) returns cell {
+    (cell == "1") == (any row in rows { is_own(row, pupil, exercise) and passes(row) })
+      and (cell == "") == every row in rows { not is_own(row, pupil, exercise) }
+  }
+}
+
+// Once an attempt passes, nothing that's saved before or after it can take the credit away.
+pub proof fn credit_is_kept(
+  few: [Row],
+  more: [Row],
+  exercises: [Text],
+  class: Set<Text>,
+  pupil: Str,
+  exercise: Str,
+) {
+  require every row in few {
+    any other in more {
+      other.submission == row.submission and other.outcome == row.outcome
+    }
+  }
+
+  claim if mark_cell(Register.of(few, exercises, class), pupil, exercise) returns "1"
+      and mark_cell(Register.of(more, exercises, class), pupil, exercise) returns cell {
+    cell == "1"
+  }
+
+  credit_is_earned(few, exercises, class, pupil, exercise)
+  credit_is_earned(more, exercises, class, pupil, exercise)
+}
+
+// The old checker accepts just the answer's own strokes, and work like that always has credit.
+pub proof fn old_credit_is_kept(
+  rows: [Row],
+  exercises: [Text],
+  class: Set<Text>,
+  row: Row,
+  task: Exercise,
+) {
+  require rows.has(row)
+  claim if row.outcome is :marked(marked)
+      and marked.drawing == task.answer
+      and marking.mark(task.answer, task.leeway, marked.drawing) returns marked.mark
+      and mark_cell(
+        Register.of(rows, exercises, class),
+        row.submission.pupil,
+        row.submission.exercise,
+      ) returns cell {
+    cell == "1"
+  }
+
+  credit_is_earned(rows, exercises, class, row.submission.pupil, row.submission.exercise)
+  marking.exact_match_still_passes(task.answer, task.leeway, task.answer)
 }

@@ -11,13 +11,24 @@ pub type Register {
 
 // The class comes first, and other pupils follow in the order of their first attempts.
 pub fn Register.of(rows: [Row], exercises: [Text], class: Set<Text> = Set()) -> Register {
+  claim entries.is_gathered(rows, result.by_names)
+  claim every row in rows { result.pupils.has(row.submission.pupil) }
+  claim every pupil in class { result.pupils.has(pupil) }
+
   var pupils = copy class
-  for row in rows { pupils.add(row.submission.pupil) }
+  for row in rows {
+    invariant every pupil in class { pupils.has(pupil) }
+
+    pupils.add(row.submission.pupil)
+  }
+
   Register { pupils: pupils.keys(), exercises: copy exercises, by_names: entries.gather(rows) }
 }
 
 // Returns the entries in the pupils' order, and each pupil's in the exercises' order.
 pub fn Register.in_order(self) -> List<Entry> {
+  claim is_permutation(result, @by_names.values())
+
   (pupil_at, exercise_at) = (positions(@pupils), positions(@exercises))
   @by_names.values().sorted_by(entry => {
     work = entry.attempts[0].submission

@@ -73,7 +73,11 @@ fn entries_section(change: Change, listed: [Entry]) -> Html {
 
   if not listed.any(entry => entry.change() == change) { return "" }
   var html: Html = "<h2>{change.entry_title}</h2>\n<section>\n"
-  for entry in listed {
+  for at, entry in listed {
+    invariant every earlier in listed[..at] {
+      if earlier.change() == change { html.text().contains(entry_card(earlier).text()) }
+    }
+
     if entry.change() == change { html.add(entry_card(entry)) }
   }
 
@@ -82,6 +86,11 @@ fn entries_section(change: Change, listed: [Entry]) -> Html {
 }
 
 fn entry_card(entry: Entry) -> Html {
+  // The attempt that counts is drawn, with all its pieces.
+  claim if entry.counted().outcome is :marked(marked) {
+    result.text().contains(drawing(marked, entry.counted().submission.pupil).text())
+  }
+
   counted = entry.counted()
   others = entry.attempts.map(row => row.line).filter(line => line != counted.line)
   card(counted, other_attempts(others))
