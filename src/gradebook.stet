@@ -77,7 +77,6 @@ pub proof fn credit_is_kept(
     cell == "1"
   }
 
-  credit_is_earned(few, exercises, class, pupil, exercise)
   credit_is_earned(more, exercises, class, pupil, exercise)
 }
 
