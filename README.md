@@ -30,12 +30,27 @@ That saves a page with a picture of each drawing, and prints:
 It exits with 0 whatever the marks are, 1 if it skipped a damaged line or one for an unknown
 exercise, 2 if it can't use its arguments, its files or an exercise, and 3 if output was lost.
 
+## Credit and the gradebook
+Children retry, so all of one pupil's attempts at one exercise make an *entry*, which has credit if
+any of them passes. These options combine with each other and with `--report`:
+
+- `--by-pupil` gives each entry one row in the table and one card in the report, and the totals say
+  who keeps, gains or still lacks credit. The attempt that's shown is the earliest pass, or else the
+  closest try. NOTES.md has the exact rule.
+- `--gradebook FILE` saves CSV for a spreadsheet, with a row for each pupil and a column for each
+  exercise. A cell is 1 for credit, 0 for a fail, ? if no attempt could be marked, and empty for no
+  attempt. Total counts the 1s. A name that could run as a formula gets an apostrophe in front.
+- `--class FILE` puts the class first in the entries and the gradebook, in the list's order, and
+  warns of each other pupil. A pupil with no attempts has only a gradebook row.
+
 ## The files
 **Exercises** are a JSON list. Each has a `name` and the `answer`'s moves. `"may_shift": true`
 accepts the drawing anywhere on the grid, and `"turns": [90, 180, 270]` accepts it turned left by
 any angle that's listed, about the pen's start.
 
 **Submissions** have a JSON object on each line, with `pupil`, `exercise` and `moves`.
+
+**The class** is a JSON list of names, such as `["Lee, Jo", "Chloé"]`. Names have to match exactly.
 
 **Moves** are `forward N`, `back N`, `left D`, `right D`, `penup`, `pendown` and `repeat N [ … ]`.
 D is a multiple of 45, and a diagonal step crosses one square. The pen starts at (0, 0), down and
@@ -70,8 +85,22 @@ the place compares with other shifts, and that the mark uses this search, are on
 - Any other line that's handed over for marking is recorded as skipped, with its number. No line
   changes an earlier one's result.
 
+**Credit** (src/entries.stet, src/register.stet, src/gradebook.stet):
+- Every attempt is in just one entry, the one for its own pupil and exercise. Putting the entries in
+  order loses and repeats none.
+- An entry's old mark is pass exactly when one of its attempts passed the old checker, its new mark
+  is pass exactly when one passes now, and it's "not marked" exactly when none was marked.
+- The attempt that counts is one of the entry's own, and has the entry's new mark. If any passes,
+  it's the earliest pass. The choice among failing or unmarked attempts is only tested.
+- The gradebook's cell for a pupil and an exercise is 1 exactly when one of that pupil's own attempts
+  at it passes, and is empty exactly when there were none. Reordering the work or adding to it never
+  takes a 1 away. Laying the cells out in rows, and Total, are only tested.
+- An attempt whose strokes are the answer's, one for one, always earns its 1. So no old credit is
+  lost if the old checker accepts no others, which is only tested.
+
 **The report** (src/report.stet, src/picture.stet):
-- It has a card for every result, and a notice for every skipped line.
+- It has a card for every result, or with `--by-pupil` for every entry, and a notice for every
+  skipped line. An entry's card draws the attempt that counts.
 - A failing drawing's card has an entry in its list and a line in its picture for every piece. How
   one entry or line is written is only tested, and so is that the card shows no other pieces.
 - Nothing else in the picture is painted over the pieces.
@@ -82,9 +111,15 @@ That the old tracer's strokes are straight and on the grid.
 ## What's only tested
 - The Python module. That it accepts only the answer's strokes is tried on all pairs of a set of
   short programs, and on slips in one stroke of a generated drawing. If it ever accepted a drawing
-  that fails, the summary would count that under "Now fails".
+  that fails, the summary would count that under "Now fails" or "Loses credit".
 - Splitting the submissions into numbered lines, the table, the totals, the report's headings and
   the exit code. Generated archives of good, broken and damaged lines are followed through to each.
+- That the table of entries, the report and the gradebook agree, the order of the pupils and the
+  entries, the other attempts' line numbers and the class warnings. Generated terms are compared with
+  a plain model of the rules.
+- Reading the class list, and the gradebook's quotes and apostrophes. No test opens it in a
+  spreadsheet.
+- That no output overwrites an input or the other output, which is tried through real links.
 - The coordinates, pixels and colors of the pieces. A test reads them back from the page, mends the
   drawing by them, and marks it again. No test opens the page in a browser.
 - That a failing drawing is shown against the closest shift, with a tie going to the smallest left
