@@ -51,17 +51,17 @@ None.
 - A blank page, which is one with no ink, counts only if it passes or every marked attempt is blank.
 - Pupils on the class list come first, in its order, and the others in the order of their first
   attempts. Each one's entries are in the exercise list's order.
-- With `--by-pupil`, Line and Notes are those of the attempt that counts, and Tries includes unmarked
-  attempts. The report's headings are Loses credit, No credit yet, Not marked, Gains credit and Keeps
-  credit, in that order, and one with no cards is left out.
-- Each pupil who isn't on the class list gets one warning, which doesn't change the exit code. A list
-  that's unreadable or malformed, or repeats a name, stops the run with 2.
+- With `--by-pupil`, Line and Notes are those of the attempt that counts, and Tries includes
+  unmarked attempts. The report's headings are Loses credit, No credit yet, Not marked, Gains credit
+  and Keeps credit, in that order, and one with no cards is left out.
+- Each pupil who isn't on the class list gets one warning, which doesn't change the exit code. A
+  list that's unreadable or malformed, or repeats a name, stops the run with 2.
 
 ### The gradebook
 - It's CSV in UTF-8, with a byte order mark, CR LF line endings and quotes only where needed.
 - A pupil's or an exercise's name gets an apostrophe in front if it starts with a tab or a line
   break, or if its first character after any spaces is =, +, - or @, even in full-width form.
-- It replaces an older gradebook, and skipped lines don't stop it. If it names an input or the report
-  by any path, or the report names the class list, the run exits with 2 and writes nothing.
+- It replaces an older gradebook, and skipped lines don't stop it. If it names an input or the
+  report by any path, or the report names the class list, the run exits with 2 and writes nothing.
 - The report is saved first, then the gradebook, and then the table is printed. The first of them
   that fails stops the run with 3.

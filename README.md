@@ -92,9 +92,9 @@ the place compares with other shifts, and that the mark uses this search, are on
   is pass exactly when one passes now, and it's "not marked" exactly when none was marked.
 - The attempt that counts is one of the entry's own, and has the entry's new mark. If any passes,
   it's the earliest pass. The choice among failing or unmarked attempts is only tested.
-- The gradebook's cell for a pupil and an exercise is 1 exactly when one of that pupil's own attempts
-  at it passes, and is empty exactly when there were none. Reordering the work or adding to it never
-  takes a 1 away. Laying the cells out in rows, and Total, are only tested.
+- The gradebook's cell for a pupil and an exercise is 1 exactly when one of that pupil's own
+  attempts at it passes, and is empty exactly when there were none. Reordering the work or adding to
+  it never takes a 1 away. Laying the cells out in rows, and Total, are only tested.
 - An attempt whose strokes are the answer's, one for one, always earns its 1. So no old credit is
   lost if the old checker accepts no others, which is only tested.
 
@@ -115,8 +115,8 @@ That the old tracer's strokes are straight and on the grid.
 - Splitting the submissions into numbered lines, the table, the totals, the report's headings and
   the exit code. Generated archives of good, broken and damaged lines are followed through to each.
 - That the table of entries, the report and the gradebook agree, the order of the pupils and the
-  entries, the other attempts' line numbers and the class warnings. Generated terms are compared with
-  a plain model of the rules.
+  entries, the other attempts' line numbers and the class warnings. Generated terms are compared
+  with a plain model of the rules.
 - Reading the class list, and the gradebook's quotes and apostrophes. No test opens it in a
   spreadsheet.
 - That no output overwrites an input or the other output, which is tried through real links.
