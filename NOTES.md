@@ -1,7 +1,9 @@
 # Notes
 
 ## Open questions
-None.
+- Should a model answer that runs off its own page be refused? For now it isn't. Rule 2 says that a
+  copy of it passes, and rule 10 that so does all that looks the same, so only its part on the page
+  is asked for. If all of it is off the page, a blank page passes, without warning.
 
 ## Rules that must always hold
 1. The order of my strokes, their direction and going over a line again never change my mark.
@@ -9,6 +11,7 @@ None.
 2. If the old checker accepted my drawing as an exact match, it still passes.
 3. If my drawing fails, I'm shown at least one missing or extra piece.
 4. I pass if I drew the model answer, shifted or turned as the exercise permits, and only then.
+   (If there's a page, what I drew is my ink on it, and the answer's own part on it will do.)
 5. The pieces are true: adding the missing ones and rubbing out the extra ones gives a drawing
    that passes.
 6. No saved work silently drops out of the comparison, and one child's broken program doesn't stop
@@ -18,6 +21,8 @@ None.
 8. I never lose credit that the old checker gave me.
 9. Every attempt is counted in exactly one entry, and the table, the report and the gradebook agree
    about it.
+10. Two marked drawings that look the same on the page get the same new mark and the same pieces.
+11. Ink that's off the page is never shown to me as an extra piece.
 
 ## Other rules that a user would notice
 - Saved work holds only the moves, so its old mark is worked out again by the old checker.
@@ -27,7 +32,7 @@ None.
 - A move of no length draws nothing for the new mark, though the old checker counts it as a segment.
 - A blank model answer is allowed, and only a blank page matches it.
 - A failing drawing is compared with the answer in the permitted place that leaves the fewest steps
-  missing, among those that the pen can reach.
+  missing, among those that the pen can reach and that are wholly on the page.
 - Where several placements fit equally well, the smallest left turn is the one that's reported.
 - For a failing drawing, the two rules above have a limit. Every shift is searched for up to 100
   straight lines in each of the answer and the drawing, and for up to 1,000 each if neither is over
@@ -41,6 +46,20 @@ None.
 - Names are printed in full. A row with one of over 60 characters isn't lined up with the others.
 - The report shows failing work first. It replaces an older report, but never one of the inputs.
 
+### The page
+- An exercise's `page` is a whole number from 1 to 1,000,000,000, written with no point or exponent.
+  Anything else stops the run with 2. With no `page`, the page is the whole grid.
+- It reaches that far left, right, up and down from the pen's start, edges included. A step of ink
+  is on it if both its ends are.
+- A child's ink off the page is ignored for the new mark, the pieces, the picture and the attempt
+  that counts, but not for the old mark or the limits on moves and distance.
+- Where any was ignored, the Notes end with "ignoring ink off the page". A move with the pen up, or
+  of no length, leaves none to ignore.
+- A shift never excuses a part of the answer by taking it off the page. So a drawing that's shifted
+  partly off the page fails, and every missing piece is on the page.
+- If the model answer runs off the page, its part on the page is what's shifted, turned and compared
+  with a failing drawing. The whole answer passes too, where a permitted shift brings it all on.
+
 ### Entries
 - All of one pupil's attempts at one exercise make an entry. Names match exactly. A skipped line
   belongs to no entry, so it gives its pupil no place in the order, no row and no warning.
@@ -48,7 +67,8 @@ None.
   else "-". Its new mark goes likewise, and a pass is credit.
 - The attempt that counts is the earliest that passes now. Else it's the marked one with the fewest
   steps missing, then the fewest steps extra, then the latest. Else it's the latest.
-- A blank page, which is one with no ink, counts only if it passes or every marked attempt is blank.
+- A blank page, which is one with no ink on it, counts only if it passes or every marked attempt is
+  blank.
 - Pupils on the class list come first, in its order, and the others in the order of their first
   attempts. Each one's entries are in the exercise list's order.
 - With `--by-pupil`, Line and Notes are those of the attempt that counts, and Tries includes
