@@ -53,6 +53,13 @@ pub fn steps_along(runs: [Run]) -> Set<Step> {
   }))
 }
 
+// Most of these pages cut some scribbles, and the largest holds them all.
+pub type SmallReach = Int where 1 <= it <= 7
+
+pub fn on_page(steps: Set<Step>, reach: Int) -> Set<Step> {
+  steps.filter(s => [s.x1, s.y1, s.x2, s.y2].all(n => -reach <= n <= reach))
+}
+
 // Returns the most steps that any shift of `wanted` has in common with `drawn`.
 pub fn most_shared(wanted: Set<Step>, drawn: Set<Step>) -> Int {
   var by_shift = Map<(Int, Int), Int>()
