@@ -3,6 +3,7 @@
 import ./grid { Shift, Stroke }
 import ./ink { Ink, Run }
 import ./overlap
+import ./pages { Page }
 import ./placement { Leeway, Placement, Turn }
 
 // These keep a huge scribble quick. Raising them can only find a closer place.
@@ -11,8 +12,9 @@ const shifts_to_try = 32
 const most_pairs_to_search = 1_000_000  // With more pairs of runs, only likely shifts are tried.
 
 // The answer's length is the same in every place, so less that's missing is also less that's extra.
-pub fn place(answer: [Stroke], leeway: Leeway, drawn: Ink) -> Placement {
-  claim leeway.permits(result) and result.is_on_grid(answer)
+pub fn place(answer: [Stroke], leeway: Leeway, drawn: Ink, page: Page = Page {}) -> Placement {
+  proved require Placement {}.is_on_page(answer, page)
+  claim leeway.permits(result) and result.is_on_page(answer, page)
 
   // No permitted turn fits better without a shift, and no smaller one fits as well.
   claim every turn: Turn {
@@ -31,7 +33,9 @@ pub fn place(answer: [Stroke], leeway: Leeway, drawn: Ink) -> Placement {
       }
     }
 
-    if leeway.permits_turn(turn) { best.consider_turn(turn, answer, leeway.may_shift, drawn) }
+    if leeway.permits_turn(turn) {
+      best.consider_turn(turn, answer, leeway.may_shift, drawn, page)
+    }
   }
 
   best.place
@@ -49,11 +53,19 @@ fn missing_at(where_laid: Placement, answer: [Stroke], drawn: Ink) -> Int {
 
 data Best { place: Placement, missing: Int }
 
-fn Best.consider_turn(edit self, turn: Turn, answer: [Stroke], may_shift: Bool, drawn: Ink) {
+fn Best.consider_turn(
+  edit self,
+  turn: Turn,
+  answer: [Stroke],
+  may_shift: Bool,
+  drawn: Ink,
+  page: Page,
+) {
+  proved require Placement {}.is_on_page(answer, page)
   claim if missing_at(Placement { turn }, answer, drawn) returns unshifted { @missing <= unshifted }
   claim self == old self
     or (@missing < old @missing and @place.turn == turn and (may_shift or @place.shift == Shift {}))
-  claim self == old self or @place.is_on_grid(answer)
+  claim self == old self or @place.is_on_page(answer, page)
   claim if self != old self and missing_at(@place, answer, drawn) returns missing {
     missing == @missing
   }
@@ -62,8 +74,8 @@ fn Best.consider_turn(edit self, turn: Turn, answer: [Stroke], may_shift: Bool, 
   @consider(Placement { turn }, turned, drawn)
   if not may_shift { return }
 
-  // A missing piece that's off the grid could never be drawn.
-  room = turn.room(answer)
+  // A missing piece that's off the page could never be drawn, or would be ignored if it were.
+  room = turn.room(answer, page)
   for shift in likely_shifts(turned, drawn) {
     @consider(Placement { turn, shift: room.nearest(shift) }, turned, drawn)
   }

@@ -4,6 +4,7 @@ import unicode
 import ./entries { is_own, passes }
 import ./exercises { Exercise }
 import ./marking
+import ./pages
 import ./register { Register }
 import ./remarking { Row }
 
@@ -101,5 +102,5 @@ pub proof fn old_credit_is_kept(
   }
 
   credit_is_earned(rows, exercises, class, row.submission.pupil, row.submission.exercise)
-  marking.exact_match_still_passes(task.answer, task.leeway, task.answer)
+  marking.exact_match_still_passes(task.answer, task.leeway, task.answer, pages.Page {})
 }

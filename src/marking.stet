@@ -2,6 +2,7 @@
 import ./closest
 import ./grid { Edge, Stroke, draws }
 import ./ink { Ink, Run, covers }
+import ./pages { Page }
 import ./placement { Leeway, Placement }
 
 pub type Mark = passed(Placement) | failed(Difference)
@@ -9,17 +10,28 @@ pub type Mark = passed(Placement) | failed(Difference)
 // How a drawing differs from the placed answer. The pieces lie where the child drew.
 pub data Difference { placement: Placement, missing: List<Run>, extra: List<Run> }
 
-pub fn mark(answer: [Stroke], leeway: Leeway, drawing: [Stroke]) -> Mark {
-  // A drawing passes if it's the answer in a permitted place, and only then.
-  claim if result is :passed(found) { leeway.permits(found) and is_same(answer, found, drawing) }
-  claim every place: Placement {
-    if leeway.permits(place) and is_same(answer, place, drawing) { result is :passed(_) }
+pub fn mark(answer: [Stroke], leeway: Leeway, drawing: [Stroke], page: Page = Page {}) -> Mark {
+  spec asked = page.crop(answer)
+
+  // A drawing passes if it looks like the answer, or like the answer's part on the page, in a
+  // permitted place, and only then.
+  claim if result is :passed(found) {
+    leeway.permits(found)
+      and (is_same(asked, found, drawing, page) or is_same(answer, found, drawing, page))
   }
 
-  // If it's the answer in several places, the smallest left turn is the one that's reported.
+  claim every place: Placement {
+    if leeway.permits(place)
+        and (is_same(asked, place, drawing, page) or is_same(answer, place, drawing, page)) {
+      result is :passed(_)
+    }
+  }
+
+  // If what it matches fits in several places, the smallest left turn is the one that's reported.
   claim if result is :passed(found) {
+    matched = if is_same(asked, found, drawing, page) { asked } else { answer }
     every place: Placement {
-      if leeway.permits(place) and is_same(answer, place, drawing) {
+      if leeway.permits(place) and is_same(matched, place, drawing, page) {
         found.turn.degrees <= place.turn.degrees
       }
     }
@@ -31,9 +43,16 @@ pub fn mark(answer: [Stroke], leeway: Leeway, drawing: [Stroke]) -> Mark {
   // The pieces are just what's missing and what's extra, against a permitted placement.
   claim if result is :failed(difference) {
     leeway.permits(difference.placement) and every edge: Edge {
-      wanted = difference.placement.draws(answer, edge)
-      covers(difference.missing, edge) == (wanted and not draws(drawing, edge))
-        and covers(difference.extra, edge) == (draws(drawing, edge) and not wanted)
+      wanted = difference.placement.draws(asked, edge)
+      covers(difference.missing, edge) == (wanted and not page.shows(drawing, edge))
+        and covers(difference.extra, edge) == (page.shows(drawing, edge) and not wanted)
+    }
+  }
+
+  // The child can see every piece.
+  claim if result is :failed(difference) {
+    every edge: Edge {
+      if covers(difference.missing, edge) or covers(difference.extra, edge) { page.has(edge) }
     }
   }
 
@@ -46,19 +65,28 @@ pub fn mark(answer: [Stroke], leeway: Leeway, drawing: [Stroke]) -> Mark {
     }
   }
 
-  mark_ink(answer, leeway, Ink.of(drawing))
+  mark_ink(answer, leeway, Ink.of(page.crop(drawing)), page)
 }
 
-pub spec fn is_same(answer: [Stroke], place: Placement, drawing: [Stroke]) -> Bool {
-  every edge: Edge { place.draws(answer, edge) == draws(drawing, edge) }
+// Whether all of the placed answer, and nothing else, is what the page shows of the drawing.
+pub spec fn is_same(answer: [Stroke], place: Placement, drawing: [Stroke], page: Page) -> Bool {
+  every edge: Edge { place.draws(answer, edge) == page.shows(drawing, edge) }
 }
 
-// This sees only the ink, so not even its choice of pieces can depend on how the pen moved.
-fn mark_ink(answer: [Stroke], leeway: Leeway, drawn: Ink) -> Mark {
-  if placement.exact(answer, leeway, drawn) is some(found) { return :passed(found) }
+// This sees only the ink on the page, so not even its choice of pieces can depend on how the pen
+// moved.
+fn mark_ink(answer: [Stroke], leeway: Leeway, drawn: Ink, page: Page) -> Mark {
+  // The answer is cropped before it's shifted, or a shift off the page would match a blank one.
+  asked = page.crop(answer)
+  if placement.exact(asked, leeway, drawn) is some(found) { return :passed(found) }
 
-  place = closest.place(answer, leeway, drawn)
-  wanted = place.ink(answer)
+  // If the answer runs off the page, a shift may still bring all of it on.
+  if page.hides_ink(answer) and placement.exact(answer, leeway, drawn) is some(found) {
+    return :passed(found)
+  }
+
+  place = closest.place(asked, leeway, drawn, page)
+  wanted = place.ink(asked)
   :failed(Difference {
     placement: place,
     missing: wanted.without(drawn),
@@ -66,15 +94,22 @@ fn mark_ink(answer: [Stroke], leeway: Leeway, drawn: Ink) -> Mark {
   })
 }
 
-// Two ways of drawing the same edges get the same mark, down to the pieces. That covers any order,
-// any direction, retracing, and breaking a stroke into shorter ones.
-pub proof fn only_the_edges_matter(answer: [Stroke], leeway: Leeway, a: [Stroke], b: [Stroke]) {
-  require every edge: Edge { draws(a, edge) == draws(b, edge) }
-  claim if mark(answer, leeway, a) returns first and mark(answer, leeway, b) returns second {
+// Two drawings that look the same on the page get the same mark, down to the pieces. That covers
+// any order, any direction, retracing, breaking a stroke into shorter ones and ink off the page.
+pub proof fn only_the_edges_matter(
+  answer: [Stroke],
+  leeway: Leeway,
+  a: [Stroke],
+  b: [Stroke],
+  page: Page,
+) {
+  require every edge: Edge { page.shows(a, edge) == page.shows(b, edge) }
+  claim if mark(answer, leeway, a, page) returns first
+      and mark(answer, leeway, b, page) returns second {
     first == second
   }
 
-  ink.same_edges_make_same_ink(Ink.of(a), Ink.of(b))
+  ink.same_edges_make_same_ink(Ink.of(page.crop(a)), Ink.of(page.crop(b)))
 }
 
 // The same promise in terms of strokes alone, so that it doesn't rest on what an edge is.
@@ -83,14 +118,16 @@ pub proof fn order_direction_and_repeats_never_matter(
   leeway: Leeway,
   a: [Stroke],
   b: [Stroke],
+  page: Page,
 ) {
   require every stroke in a { has_either_way(b, stroke) }
   require every stroke in b { has_either_way(a, stroke) }
-  claim if mark(answer, leeway, a) returns first and mark(answer, leeway, b) returns second {
+  claim if mark(answer, leeway, a, page) returns first
+      and mark(answer, leeway, b, page) returns second {
     first == second
   }
 
-  only_the_edges_matter(answer, leeway, a, b)
+  only_the_edges_matter(answer, leeway, a, b, page)
 }
 
 pub spec fn has_either_way(strokes: [Stroke], stroke: Stroke) -> Bool {
@@ -100,10 +137,16 @@ pub spec fn has_either_way(strokes: [Stroke], stroke: Stroke) -> Bool {
 }
 
 // A child who adds the missing pieces and rubs out the extra ones passes, however it's drawn.
-pub proof fn mending_passes(answer: [Stroke], leeway: Leeway, drawing: [Stroke], mended: [Stroke]) {
-  claim if mark(answer, leeway, drawing) returns :failed(pieces)
+pub proof fn mending_passes(
+  answer: [Stroke],
+  leeway: Leeway,
+  drawing: [Stroke],
+  mended: [Stroke],
+  page: Page,
+) {
+  claim if mark(answer, leeway, drawing, page) returns :failed(pieces)
       and is_mended(drawing, pieces, mended)
-      and mark(answer, leeway, mended) returns given {
+      and mark(answer, leeway, mended, page) returns given {
     given is :passed(_)
   }
 }
@@ -116,9 +159,14 @@ pub spec fn is_mended(drawing: [Stroke], pieces: Difference, mended: [Stroke]) -
 }
 
 // The old checker accepts just the drawings whose strokes are the answer's, one for one.
-pub proof fn exact_match_still_passes(answer: [Stroke], leeway: Leeway, drawing: [Stroke]) {
+pub proof fn exact_match_still_passes(
+  answer: [Stroke],
+  leeway: Leeway,
+  drawing: [Stroke],
+  page: Page,
+) {
   require drawing == answer
-  claim if mark(answer, leeway, drawing) returns given { given is :passed(_) }
+  claim if mark(answer, leeway, drawing, page) returns given { given is :passed(_) }
 
-  prove is_same(answer, Placement {}, drawing)
+  prove is_same(page.crop(answer), Placement {}, drawing, page)
 }

@@ -1,7 +1,8 @@
 import ./grid { Shift }
 import ./placement { Turn }
 import ./sketches {
-  Scribble, Small, Step, most_shared, step, steps_along, steps_of, stroke, strokes_of,
+  Scribble, Small, SmallReach, Step, most_shared, on_page, step, steps_along, steps_of, stroke,
+  strokes_of,
 }
 
 fn square() -> List<Stroke> {
@@ -173,4 +174,86 @@ test "any stretch of a long pattern is shown against the closest place too" (
   answer = border.strokes()
   drawing = attempt.at(answer[answer.size * left_out.0 / 10..answer.size * (10 - left_out.1) / 10])
   expect_closest(answer, Leeway { may_shift: true, turns: [turn] }, drawing)
+}
+
+test "a shift can't excuse a part of the answer by taking it off the page" {
+  (leeway, page) = (Leeway { may_shift: true }, Page { reach: 5 })
+  line = [stroke(0, 0, 4, 0)]
+  expect pieces(mark(line, leeway, [stroke(3, 1, 7, 1)], page)) == ([((1, 1), (3, 1))], [])
+  for blank in [[stroke(6, 0, 10, 0)], [stroke(0, 0, 0, 0)]] {
+    expect pieces(mark(line, leeway, blank, page)) == ([((0, 0), (4, 0))], [])
+  }
+}
+
+test "of an answer that runs off the page, only the part on it is asked for" {
+  (leeway, page) = (Leeway { may_shift: each(false, true) }, Page { reach: 5 })
+  line = [stroke(0, 0, 8, 0)]
+  expect mark(line, leeway, [stroke(0, 0, each(5, 8, 99), 0)], page) == :passed(Placement {})
+  expect pieces(mark(line, leeway, [stroke(0, 0, 4, 0)], page)) == ([((4, 0), (5, 0))], [])
+  expect mark([stroke(6, 0, 8, 0)], leeway, [], page) == :passed(Placement {})
+}
+
+test "an answer that runs off the page may be shifted along its edge, or wholly onto it" {
+  (right, up) = each((0, 2), (-4, 0))
+  (line, drawing) = ([stroke(0, 0, 8, 0)], [stroke(right, up, right + 8, up)])
+  expect mark(line, Leeway { may_shift: true }, drawing, Page { reach: 5 })
+    == :passed(Placement { shift: Shift { right, up } })
+  expect mark(line, Leeway {}, drawing, Page { reach: 5 }) is :failed(_)
+}
+
+// Like model_closest, but it tries each shift that leaves all the answer's steps on the page.
+fn model_closest_on_page(
+  answer: Set<Step>,
+  leeway: Leeway,
+  drawn: Set<Step>,
+  reach: Int,
+) -> (Turn, Int) {
+  most = if leeway.may_shift { 2 * reach } else { 0 }
+  var best = (Turn.unturned, answer.size)
+  for turn in Turn.all {
+    if turn is not :unturned and not leeway.turns.has(turn) { continue }
+    for right in -most..=most {
+      for up in -most..=most {
+        wanted = placed(answer, Placement { turn, shift: Shift { right, up } })
+        missing = wanted.difference(drawn).size
+        if missing < best.1 and on_page(wanted, reach) == wanted { best = (turn, missing) }
+      }
+    }
+  }
+
+  best
+}
+
+fn expect_modeled_on_page(answer: [Stroke], leeway: Leeway, drawing: [Stroke], reach: SmallReach) {
+  (whole, drawn) = (steps_of(answer), on_page(steps_of(drawing), reach))
+  asked = on_page(whole, reach)
+  result = mark(answer, leeway, drawing, Page { reach })
+  expect (result is :passed(_))
+    == (model_passes(asked, leeway, drawn) or model_passes(whole, leeway, drawn))
+  match result {
+    :passed(place) => expect placed(asked, place) == drawn or placed(whole, place) == drawn
+    :failed(difference) => {
+      (wanted, missing) = (placed(asked, difference.placement), steps_along(difference.missing))
+      expect missing == wanted.difference(drawn) and on_page(missing, reach) == missing
+      expect steps_along(difference.extra) == drawn.difference(wanted)
+      expect (difference.placement.turn, missing.size)
+        == model_closest_on_page(asked, leeway, drawn, reach)
+    }
+  }
+
+  lookalike = drawn.map(s => stroke(s.x1, s.y1, s.x2, s.y2))
+  expect mark(answer, leeway, lookalike, Page { reach }) == result
+}
+
+test "on a page, marks, pieces and the closest place match the model" (
+  wanted: List<Scribble>,
+  leeway: Leeway,
+  attempt: Attempt,
+  scribbles: List<Scribble>,
+  reach: SmallReach,
+) {
+  answer = strokes_of(wanted)
+  for drawing in [attempt.at(answer), strokes_of(scribbles)] {
+    expect_modeled_on_page(answer, leeway, drawing, reach)
+  }
 }

@@ -15,14 +15,18 @@ pub spec fn Page.has_spot(self, spot: Spot) -> Bool {
   -@reach <= spot.x <= @reach and -@reach <= spot.y <= @reach
 }
 
+pub spec fn Page.shows(self, strokes: [Stroke], edge: Edge) -> Bool {
+  draws(strokes, edge) and @has(edge)
+}
+
 // Returns the parts of the strokes that are on the page.
-pub fn Page.crop(self, take strokes: List<Stroke>) -> List<Stroke> {
-  claim every edge: Edge { draws(result, edge) == (draws(strokes, edge) and @has(edge)) }
+pub fn Page.crop(self, strokes: [Stroke]) -> List<Stroke> {
+  claim every edge: Edge { draws(result, edge) == @shows(strokes, edge) }
   claim every stroke in result {
     @has_spot(stroke.from.spot()) and @has_spot(stroke.to.spot())
   }
 
-  if @reach == max_coordinate { return strokes }  // The pen can't leave this page.
+  if @reach == max_coordinate { return copy strokes }  // The pen can't leave this page.
   strokes.filter_map(stroke => @crop_stroke(stroke))
 }
 

@@ -1,6 +1,7 @@
 // Where a model answer may be laid on the grid.
-import ./grid { Edge, Point, Room, Shift, Spot, Stroke, draws, max_coordinate }
+import ./grid { Edge, Point, Room, Shift, Spot, Stroke, draws }
 import ./ink { Ink, covers }
+import ./pages { Page }
 
 // A turn to the left, about the pen's starting point.
 pub table Turn   | degrees: Int {
@@ -72,19 +73,21 @@ pub fn Turn.ink(self, answer: [Stroke]) -> Ink {
   Ink.of(turned)
 }
 
-pub spec fn Placement.is_on_grid(self, answer: [Stroke]) -> Bool {
+pub spec fn Placement.is_on_page(self, answer: [Stroke], page: Page) -> Bool {
   every stroke in answer {
-    @spot(stroke.from).is_on_grid() and @spot(stroke.to).is_on_grid()
+    page.has_spot(@spot(stroke.from)) and page.has_spot(@spot(stroke.to))
   }
 }
 
-// Returns the shifts that keep the turned answer within the pen's reach.
-pub fn Turn.room(self, answer: [Stroke]) -> Room {
+// Returns the shifts that keep the turned answer on the page.
+pub fn Turn.room(self, answer: [Stroke], page: Page) -> Room {
+  proved require Placement {}.is_on_page(answer, page)
   claim every shift: Shift {
-    answer.is_empty() or result.has(shift) == Placement { turn: self, shift }.is_on_grid(answer)
+    answer.is_empty()
+      or result.has(shift) == Placement { turn: self, shift }.is_on_page(answer, page)
   }
 
-  far = max_coordinate
+  far: Int = page.reach
   var left = far, bottom = far, right = -far, top = -far
   for stroke in answer {
     (from, to) = (@point(stroke.from), @point(stroke.to))
