@@ -1,14 +1,21 @@
 // Reads the teacher's list of exercises, and traces each model answer.
 import json { Json }
-import ./grid { Stroke }
+import ./grid { Stroke, max_coordinate }
 import ./old_checker { OldChecker }
+import ./pages { Page, Reach }
 import ./placement { Leeway, Turn }
 
 type Degrees = Int where it is 0 | 90 | 180 | 270, "must be 0, 90, 180 or 270"
 
-data Entry is Json { name: Text, answer: Text, may_shift: Bool = false, turns: List<Degrees> = [] }
+data Entry is Json {
+  name: Text,
+  answer: Text,
+  may_shift: Bool = false,
+  turns: List<Degrees> = [],
+  page: Reach = max_coordinate,
+}
 
-pub data Exercise { answer_moves: Text, answer: List<Stroke>, leeway: Leeway }
+pub data Exercise { answer_moves: Text, answer: List<Stroke>, leeway: Leeway, page: Page = Page {} }
 
 pub type Problem =
   | bad_json(json.Error)
@@ -26,7 +33,7 @@ pub fn Problem.message(self) -> Text {
 // Returns the exercises by name. An unknown field is refused, since a misspelled `may_shift` would
 // quietly fail children who deserve to pass.
 pub fn read_all(source: [u8]) -> Map<Text, Exercise> {
-  // Each name leads to its own entry's answer and permissions, and there are no other names.
+  // Each name leads to its own entry's answer, permissions and page, and there are no other names.
   claim if succeeds and json.decode_strict<List<Entry>>(source) returns listed {
     result.size == listed.size and every entry in listed {
       result.get(entry.name) is some(exercise) and entry.describes(exercise)
@@ -48,7 +55,8 @@ pub fn read_all(source: [u8]) -> Map<Text, Exercise> {
 
     turns = Turn.all.filter(turn => entry.turns.has(turn.degrees))
     leeway = Leeway { may_shift: entry.may_shift, turns }
-    by_name[entry.name] = Exercise { answer_moves: entry.answer, answer, leeway }
+    page = Page { reach: entry.page }
+    by_name[entry.name] = Exercise { answer_moves: entry.answer, answer, leeway, page }
   }
 
   by_name
@@ -58,5 +66,6 @@ spec fn Entry.describes(self, exercise: Exercise) -> Bool {
   exercise.answer_moves == @answer
     and OldChecker.trace_moves(@answer) returned exercise.answer
     and exercise.leeway.may_shift == @may_shift
+    and exercise.page.reach == @page
     and every turn: Turn { exercise.leeway.turns.has(turn) == @turns.has(turn.degrees) }
 }

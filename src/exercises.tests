@@ -25,3 +25,25 @@ test "a mistake in the list is explained" {
   expect refusal(`[{"name": "a", "answer": "", "may_shfit": true}]`)
     == `"[0]": line 1: may_shfit isn't allowed here. Did you mean may_shift?`
 }
+
+test "a page is a whole number from 1 to a billion" {
+  for reach in [1, 1_000_000_000] {
+    expect read_all("[\{\"name\": \"a\", \"answer\": \"\", \"page\": {reach}}]")["a"].page
+      == Page { reach }
+  }
+
+  for bad in [
+    "0",
+    "-1",
+    "1000000001",
+    "99999999999999999999",
+    "2.5",
+    "10.0",
+    "1e1",
+    `"10"`,
+    "null",
+  ] {
+    expect refusal("[\{\"name\": \"a\", \"answer\": \"\", \"page\": {bad}}]")
+      .starts_with(`"[0].page": `)
+  }
+}

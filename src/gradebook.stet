@@ -4,7 +4,6 @@ import unicode
 import ./entries { is_own, passes }
 import ./exercises { Exercise }
 import ./marking
-import ./pages
 import ./register { Register }
 import ./remarking { Row }
 
@@ -91,8 +90,7 @@ pub proof fn old_credit_is_kept(
 ) {
   require rows.has(row)
   claim if row.outcome is :marked(marked)
-      and marked.drawing == task.answer
-      and marking.mark(task.answer, task.leeway, marked.drawing) returns marked.mark
+      and marking.mark(task.answer, task.leeway, task.answer, task.page) returns marked.mark
       and mark_cell(
         Register.of(rows, exercises, class),
         row.submission.pupil,
@@ -102,5 +100,5 @@ pub proof fn old_credit_is_kept(
   }
 
   credit_is_earned(rows, exercises, class, row.submission.pupil, row.submission.exercise)
-  marking.exact_match_still_passes(task.answer, task.leeway, task.answer, pages.Page {})
+  marking.exact_match_still_passes(task.answer, task.leeway, task.answer, task.page)
 }

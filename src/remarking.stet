@@ -8,7 +8,8 @@ import ./old_checker { BadMoves, OldChecker }
 // The school's records may have other fields, which are ignored.
 pub data Submission is Json { pupil: Text, exercise: Text, moves: Text }
 
-pub data Marked { drawing: List<Stroke>, passed_before: Bool, mark: Mark }
+// The drawing is just the part that's on the page.
+pub data Marked { drawing: List<Stroke>, has_ink_off_page: Bool, passed_before: Bool, mark: Mark }
 
 // A program that can't be run has no drawing, so it neither passes nor fails.
 pub type Outcome = marked(Marked) | not_run(reason: Text)
@@ -57,22 +58,32 @@ pub fn Results.add(edit self, by_name: Map<Text, Exercise>, line: Int, source: [
 pub spec fn is_outcome(exercise: Exercise, moves: Str, outcome: Outcome) -> Bool {
   match outcome {
     :not_run(reason) => OldChecker.trace_moves(moves) failed BadMoves { reason }
-    :marked(marked) => OldChecker.trace_moves(moves) returned marked.drawing
-      and OldChecker.accepts(exercise.answer_moves, moves) returned marked.passed_before
-      and marked.mark == marking.mark(exercise.answer, exercise.leeway, marked.drawing)
+    :marked(marked) => OldChecker.accepts(
+      exercise.answer_moves, moves,
+    ) returned marked.passed_before
+      and any OldChecker.trace_moves(given) returned traced {
+        given == moves
+          and marked.drawing == exercise.page.crop(traced)
+          and marked.has_ink_off_page == exercise.page.hides_ink(traced)
+          and marked.mark == marking.mark(exercise.answer, exercise.leeway, traced, exercise.page)
+      }
   }
 }
 
 fn remark(exercise: Exercise, moves: Str) -> Outcome {
   claim is_outcome(exercise, moves, result)
 
-  drawing = OldChecker.trace_moves(moves) catch e { return :not_run(e.reason) }
+  traced = OldChecker.trace_moves(moves) catch e { return :not_run(e.reason) }
   passed_before = OldChecker.accepts(exercise.answer_moves, moves) catch _ {
     panic("the old checker refused moves that it had just traced")
   }
 
-  mark = marking.mark(exercise.answer, exercise.leeway, drawing)
-  :marked(Marked { drawing, passed_before, mark })
+  :marked(Marked {
+    drawing: exercise.page.crop(traced),
+    has_ink_off_page: exercise.page.hides_ink(traced),
+    passed_before,
+    mark: marking.mark(exercise.answer, exercise.leeway, traced, exercise.page),
+  })
 }
 
 // How the new mark compares with the old, for an attempt or an entry. No work should ever be

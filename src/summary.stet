@@ -88,12 +88,17 @@ fn totals_line(skipped: [Skipped], total: fn(Change) -> Text) -> Text {
 pub fn notes(outcome: Outcome) -> Text {
   match outcome {
     :not_run(reason) => reason
-    :marked(marked) => match marked.mark {
-      :passed(place) => allowance(place).join(", ")
-      :failed(difference) => {
-        pieces = tally(difference.missing, "missing") + tally(difference.extra, "extra")
-        (pieces + allowance(difference.placement)).join(", ")
+    :marked(marked) => {
+      var parts = match marked.mark {
+        :passed(place) => allowance(place)
+        :failed(difference) => {
+          pieces = tally(difference.missing, "missing") + tally(difference.extra, "extra")
+          pieces + allowance(difference.placement)
+        }
       }
+
+      if marked.has_ink_off_page { parts.push("ignoring ink off the page") }
+      parts.join(", ")
     }
   }
 }
