@@ -1,3 +1,4 @@
+import ./pages { Page }
 import ./placement { Leeway }
 import ./sketches
 import ./summary
@@ -59,6 +60,15 @@ test "what the real old checker accepts still passes" (
   expect remark(task, spelled(answer, true)).change() == :still_passes
   expect remark(task, spelled(answer + more, true)).change() != :now_fails
   expect remark(task, spelled(more, true)).change() != :now_fails
+}
+
+test "what the real old checker accepts still passes, however little of it is on the page" (
+  answer: List<Move>,
+  leeway: Leeway,
+  reach: sketches.SmallReach,
+) {
+  task = Exercise { ..exercise(spelled(answer, false), leeway), page: Page { reach } }
+  expect remark(task, spelled(answer, true)).change() == :still_passes
 }
 
 test "if the old checker ever accepts a wrong drawing, the teacher is told" {

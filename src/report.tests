@@ -3,15 +3,29 @@ import json
 import ./exercises { Exercise }
 import ./grid { Stroke }
 import ./old_checker { OldChecker }
+import ./pages { Page, Reach }
 import ./placement { Leeway }
 import ./reading { between }
 import ./register { Register }
 import ./remarking { Submission }
-import ./sketches { Scribble, enlarged, moves_for, steps_of, stroke, strokes_of }
+import ./sketches {
+  Scribble, SmallReach, enlarged, moves_for, on_page, steps_of, stroke, strokes_of,
+}
 
-fn page_for(answer: [Stroke], leeway: Leeway, drawing: [Stroke]) -> Text {
+fn page_for(
+  answer: [Stroke],
+  leeway: Leeway,
+  drawing: [Stroke],
+  reach: Reach = grid.max_coordinate,
+) -> Text {
   answer_moves = moves_for(answer)
-  task = Exercise { answer_moves, answer: OldChecker.trace_moves(answer_moves), leeway }
+  task = Exercise {
+    answer_moves,
+    answer: OldChecker.trace_moves(answer_moves),
+    leeway,
+    page: Page { reach },
+  }
+
   work = Submission { pupil: "Ann", exercise: "task", moves: moves_for(drawing) }
   var results = Results.new()
   results.add(Map.of_pairs([("task", task)]), 1, json.encode(work))
@@ -85,6 +99,29 @@ test "a child who mends just what the page shows then passes" (
 
   mended = drawn.difference(steps_of(extra)).map(s => stroke(s.x1, s.y1, s.x2, s.y2)) + missing
   expect has_passed(page_for(answer, leeway, mended))
+}
+
+test "a card shows no ink that's off the page, and mending what it shows passes" (
+  wanted: List<Scribble>,
+  scribbles: List<Scribble>,
+  leeway: Leeway,
+  reach: SmallReach,
+) {
+  (answer, drawing) = (strokes_of(wanted), strokes_of(scribbles))
+  drawn = steps_of(drawing)
+  seen = on_page(drawn, reach)
+  html = page_for(answer, leeway, drawing, reach)
+  (missing, extra) = (listed(html, "Missing"), listed(html, "Extra"))
+  expect steps_of(pictured(html, "drawn")) == seen and seen.has_all(steps_of(extra))
+  expect pictured(html, "missing") == missing and pictured(html, "extra") == extra
+  expect html.contains("ignoring ink off the page</p>") == (seen != drawn)
+
+  // The ink off the page doesn't even change the picture's scale.
+  lookalike = seen.map(s => stroke(s.x1, s.y1, s.x2, s.y2))
+  expect picture_of(page_for(answer, leeway, lookalike, reach)) == picture_of(html)
+
+  mended = drawn.difference(steps_of(extra)).map(s => stroke(s.x1, s.y1, s.x2, s.y2)) + missing
+  expect has_passed(page_for(answer, leeway, mended, reach))
 }
 
 test "the page's style makes each kind of line visible, in a color of its own" {

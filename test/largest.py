@@ -69,6 +69,34 @@ assert rows == [
     "allowing a 90° left turn and a shift of (1, 0)",
 ], rows
 
+# The same, on a page that cuts the stairs after 10,000 risers and hides the ends of the wide line.
+rows, _ = run(
+    [
+        exercise("stairs", stairs * 25_000) | {"page": 20_000},
+        exercise("wide", wide) | {"page": 999_999_999},
+    ],
+    [
+        ("stairs", stairs * 25_000),
+        ("stairs", "right 90 " + stairs * 10_000 + "forward 1"),
+        ("stairs", stairs * 9_999 + "forward 1 left 90 forward 1000000"),
+        ("stairs", stairs * 25_000 + "forward 1"),
+        ("wide", "left 90 " + wide),
+        ("wide", wide + " left 90 forward 1"),
+        ("wide", "left 45 " + wide),
+    ],
+)
+ignoring = "ignoring ink off the page"
+assert rows == [
+    f"pass pass {ignoring}",
+    # What's on the page starts and ends with a tread, so it's the same either way up.
+    "fail pass allowing a 90° left turn and a shift of (20000, -10001)",
+    f"fail fail 1 missing piece, {ignoring}",
+    "- - the program makes more than 100,000 moves",
+    f"fail pass allowing a 90° left turn, {ignoring}",
+    f"fail pass {ignoring}",
+    f"fail fail 1 missing piece, 1 extra piece, {ignoring}",
+], rows
+
 
 # The slowest search that tries every crossing: 100 lines each, half of them upright, and no two
 # shifts alike.
