@@ -97,6 +97,20 @@ pub spec fn Edge.lies_between(self, a: Spot, b: Spot) -> Bool {
   is_between(@spot(@at), a, b) and is_between(@spot(@at + 1), a, b)
 }
 
+// The edge with which a straight line from `a` to `b` starts.
+pub spec fn first_edge(a: Spot, b: Spot) -> Edge {
+  x = if b.x < a.x { a.x - 1 } else { a.x }
+  if a.x == b.x {
+    Edge { axis: :upright, offset: a.x, at: if b.y < a.y { a.y - 1 } else { a.y } }
+  } else if a.y == b.y {
+    Edge { axis: :level, offset: a.y, at: x }
+  } else if b.x - a.x == b.y - a.y {
+    Edge { axis: :rising, offset: a.y - a.x, at: x }
+  } else {
+    Edge { axis: :falling, offset: a.y + a.x, at: x }
+  }
+}
+
 pub spec fn draws(strokes: [Stroke], edge: Edge) -> Bool {
   any stroke in strokes { edge.lies_between(stroke.from.spot(), stroke.to.spot()) }
 }

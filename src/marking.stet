@@ -81,7 +81,7 @@ fn mark_ink(answer: [Stroke], leeway: Leeway, drawn: Ink, page: Page) -> Mark {
   if placement.exact(asked, leeway, drawn) is some(found) { return :passed(found) }
 
   // If the answer runs off the page, a shift may still bring all of it on.
-  if page.hides_ink(answer) and placement.exact(answer, leeway, drawn) is some(found) {
+  if asked != answer and placement.exact(answer, leeway, drawn) is some(found) {
     return :passed(found)
   }
 
@@ -169,4 +169,19 @@ pub proof fn exact_match_still_passes(
   claim if mark(answer, leeway, drawing, page) returns given { given is :passed(_) }
 
   prove is_same(page.crop(answer), Placement {}, drawing, page)
+}
+
+// However the answer may be shifted, a blank page can't pass if any of the answer is on the page.
+pub proof fn blank_page_fails(answer: [Stroke], leeway: Leeway, drawing: [Stroke], page: Page) {
+  require any edge: Edge { page.shows(answer, edge) }
+  require every edge: Edge { not page.shows(drawing, edge) }
+  claim if mark(answer, leeway, drawing, page) returns given { given is :failed(_) }
+
+  prove every place: Placement { not is_same(answer, place, drawing, page) } by {
+    placement.leaves_ink(answer, place)
+  }
+
+  prove every place: Placement { not is_same(page.crop(answer), place, drawing, page) } by {
+    placement.leaves_ink(page.crop(answer), place)
+  }
 }

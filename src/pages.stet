@@ -1,5 +1,5 @@
 // The part of the grid that the children can see.
-import ./grid { Edge, Point, Spot, Stroke, draws, max_coordinate }
+import ./grid { Edge, Point, Spot, Stroke, draws, first_edge, max_coordinate }
 
 pub type Reach = Int where 1 <= it <= max_coordinate
 
@@ -25,6 +25,8 @@ pub fn Page.crop(self, strokes: [Stroke]) -> List<Stroke> {
   claim every stroke in result {
     @has_spot(stroke.from.spot()) and @has_spot(stroke.to.spot())
   }
+
+  claim if @reach == max_coordinate { result == strokes }
 
   if @reach == max_coordinate { return copy strokes }  // The pen can't leave this page.
   strokes.filter_map(stroke => @crop_stroke(stroke))
@@ -60,6 +62,17 @@ fn Page.crop_stroke(self, stroke: Stroke) -> Stroke? {
 // Whether any of the strokes' ink is off the page.
 pub fn Page.hides_ink(self, strokes: [Stroke]) -> Bool {
   claim result == any edge: Edge { draws(strokes, edge) and not @has(edge) }
+
+  // If an end of a stroke is off the page, so is the step that leads to it.
+  prove every stroke in strokes {
+    (from, to) = (stroke.from.spot(), stroke.to.spot())
+    if from != to {
+      draws(strokes, first_edge(from, to))
+        and draws(strokes, first_edge(to, from))
+        and (if @has(first_edge(from, to)) { @has_spot(from) })
+        and (if @has(first_edge(to, from)) { @has_spot(to) })
+    }
+  }
 
   strokes.any(stroke => {
     stroke.from != stroke.to and not (@has_point(stroke.from) and @has_point(stroke.to))

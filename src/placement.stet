@@ -44,6 +44,16 @@ pub spec fn Placement.draws(self, answer: [Stroke], edge: Edge) -> Bool {
   any stroke in answer { edge.lies_between(@spot(stroke.from), @spot(stroke.to)) }
 }
 
+pub proof fn leaves_ink(answer: [Stroke], place: Placement) {
+  require any edge: Edge { draws(answer, edge) }
+  claim any edge: Edge { place.draws(answer, edge) }
+
+  prove every stroke in answer {
+    (from, to) = (place.spot(stroke.from), place.spot(stroke.to))
+    if stroke.from != stroke.to { place.draws(answer, grid.first_edge(from, to)) }
+  }
+}
+
 fn Turn.point(self, point: Point) -> Point {
   match self {
     :unturned => point
