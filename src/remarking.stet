@@ -58,15 +58,13 @@ pub fn Results.add(edit self, by_name: Map<Text, Exercise>, line: Int, source: [
 pub spec fn is_outcome(exercise: Exercise, moves: Str, outcome: Outcome) -> Bool {
   match outcome {
     :not_run(reason) => OldChecker.trace_moves(moves) failed BadMoves { reason }
-    :marked(marked) => OldChecker.accepts(
-      exercise.answer_moves, moves,
-    ) returned marked.passed_before
-      and any OldChecker.trace_moves(given) returned traced {
-        given == moves
-          and marked.drawing == exercise.page.crop(traced)
-          and marked.has_ink_off_page == exercise.page.hides_ink(traced)
-          and marked.mark == marking.mark(exercise.answer, exercise.leeway, traced, exercise.page)
-      }
+    :marked(marked) => any OldChecker.trace_moves(given) returned traced {
+      given == moves
+        and OldChecker.accepts(exercise.answer_moves, moves) returned marked.passed_before
+        and marked.drawing == exercise.page.crop(traced)
+        and marked.has_ink_off_page == exercise.page.hides_ink(traced)
+        and marked.mark == marking.mark(exercise.answer, exercise.leeway, traced, exercise.page)
+    }
   }
 }
 
