@@ -48,6 +48,11 @@ any of them passes. These options combine with each other and with `--report`:
 accepts the drawing anywhere on the grid, and `"turns": [90, 180, 270]` accepts it turned left by
 any angle that's listed, about the pen's start.
 
+`"page": 10` says that the children see only 10 squares each way from the pen's start, edges
+included. It can be from 1 to 1,000,000,000. Ink off the page is then left out of the new mark, the
+pieces, the picture and the choice of the attempt that counts, and the Notes end with "ignoring ink
+off the page". If the answer itself runs off the page, only its part on the page is asked for.
+
 **Submissions** have a JSON object on each line, with `pupil`, `exercise` and `moves`.
 
 **The class** is a JSON list of names, such as `["Lee, Jo", "Chloé"]`. Names have to match exactly.
@@ -62,26 +67,32 @@ The proofs cover runs that finish. They start from the strokes that the old trac
 what the JSON reader makes of a line. So they promise no mark to a program that the tracer refuses,
 even one that passes the move limit just by retracing a correct drawing.
 
-**The mark,** for any strokes (src/marking.stet):
+**The mark,** for any strokes and any page (src/marking.stet, src/pages.stet):
 - Stroke order, direction, retracing and splitting a stroke never change the mark or its pieces.
-- A drawing whose strokes are the answer's, one for one, passes. That the old checker accepts no
-  others is only tested.
-- A drawing passes if it's the answer, shifted or turned as permitted, and only then. The smallest
-  left turn that fits is the one that's reported.
+  Nor does ink off the page: two drawings that look the same on it get the same mark and pieces.
+- A drawing whose strokes are the answer's, one for one, passes, even if they run off the page. That
+  the old checker accepts no others is only tested.
+- A drawing passes if its ink on the page is the answer, or the answer's part on the page, shifted
+  or turned as permitted, and only then. The smallest left turn that fits what it matched is the one
+  that's reported.
+- A blank page never passes if any of the answer is on the page, whatever shifts are permitted.
 - A failing drawing has at least one missing or extra piece.
-- The pieces are exactly how the drawing differs from the answer in one permitted place. The pen can
-  reach every missing one, and adding those and rubbing out the extra ones gives strokes that pass.
+- The pieces are exactly how the ink on the page differs from the answer's part on the page, laid in
+  one permitted place. Every piece is on the page, the pen can reach every missing one, and adding
+  those and rubbing out the extra ones gives strokes that pass.
 
 **The search for that place** (src/closest.stet) is proved only against the permitted turns with no
 shift: none of those has fewer steps missing, and no smaller one has as few. Counting those steps, how
 the place compares with other shifts, and that the mark uses this search, are only tested.
 
 **The saved work** (src/exercises.stet, src/remarking.stet):
-- Each exercise's name leads to its own answer, shifts and turns. That a sound list of exercises is
-  accepted is only tested.
+- Each exercise's name leads to its own answer, shifts, turns and page. That a sound list of
+  exercises is accepted is only tested.
 - A line that's a submission to a known exercise gets one result, with that line's number. Both
   marks are for its own moves and its own exercise, and it's "not marked" only if the old tracer
   refuses it.
+- A result keeps just the ink that's on the page, and records whether any was off it. Turning that
+  record into the note is only tested.
 - Any other line that's handed over for marking is recorded as skipped, with its number. No line
   changes an earlier one's result.
 
@@ -123,8 +134,8 @@ That the old tracer's strokes are straight and on the grid.
 - The coordinates, pixels and colors of the pieces. A test reads them back from the page, mends the
   drawing by them, and marks it again. No test opens the page in a browser.
 - That a failing drawing is shown against the closest shift, with a tie going to the smallest left
-  turn. That's compared with trying every shift on small drawings, on long patterns and on one
-  drawing of 1,000 lines. Past the limits in NOTES.md, not every shift is tried, so correct lines
-  may be shown as extra. That never affects who passes.
+  turn. That's compared with trying every shift on small drawings and pages, on long patterns and on
+  one drawing of 1,000 lines. Past the limits in NOTES.md, not every shift is tried, so correct
+  lines may be shown as extra. That never affects who passes.
 - That a run ends without an overflow or a crash. That's tried on drawings as wide as the grid, at
   the move limit, on very deep repeats and on 100,000 submissions.
