@@ -65,7 +65,9 @@ over a billion squares from the start isn't marked.
 ## What's proved
 The proofs cover runs that finish. They start from the strokes that the old tracer returns, and from
 what the JSON reader makes of a line. So they promise no mark to a program that the tracer refuses,
-even one that passes the move limit just by retracing a correct drawing.
+even one that goes over the move limit just by retracing a correct drawing. They stop short of what
+you read: the words and numbers in the table and on the cards, such as names, marks and Notes, are
+only tested, and so is saving the files.
 
 **The mark,** for any strokes and any page (src/marking.stet, src/pages.stet):
 - Stroke order, direction, retracing and splitting a stroke never change the mark or its pieces.
@@ -73,17 +75,21 @@ even one that passes the move limit just by retracing a correct drawing.
 - A drawing whose strokes are the answer's, one for one, passes, even if they run off the page. That
   the old checker accepts no others is only tested.
 - A drawing passes if its ink on the page is the answer, or the answer's part on the page, shifted
-  or turned as permitted, and only then. The smallest left turn that fits what it matched is the one
-  that's reported.
-- A blank page never passes if any of the answer is on the page, whatever shifts are permitted.
+  or turned as permitted, and only then. So a correct shape that's shifted over the page's edge can
+  fail. If several turns fit, the smallest left turn is chosen.
+- A blank page never passes if any of the answer is on the page, whatever shifts are permitted. If
+  none of the answer is on the page, a blank page passes.
 - A failing drawing has at least one missing or extra piece.
 - The pieces are exactly how the ink on the page differs from the answer's part on the page, laid in
-  one permitted place. Every piece is on the page, the pen can reach every missing one, and adding
-  those and rubbing out the extra ones gives strokes that pass.
+  one permitted place. So if a shift brings more of the answer onto the page, those correct lines
+  can be shown as extra in a failing drawing.
+- Every piece is on the page, and the pen can reach every missing one. Adding the missing pieces and
+  rubbing out the extra ones gives strokes that pass.
 
-**The search for that place** (src/closest.stet) is proved only against the permitted turns with no
-shift: none of those has fewer steps missing, and no smaller one has as few. Counting those steps, how
-the place compares with other shifts, and that the mark uses this search, are only tested.
+**The search for the closest place** (src/closest.stet), where a failing drawing is compared:
+- No permitted turn of the unshifted answer has fewer steps missing, and no smaller one has as few.
+  That no other shift is closer is only tested. So are counting the steps, and that the mark uses
+  this search.
 
 **The saved work** (src/exercises.stet, src/remarking.stet):
 - Each exercise's name leads to its own answer, shifts, turns and page. That a sound list of
@@ -91,10 +97,9 @@ the place compares with other shifts, and that the mark uses this search, are on
 - A line that's a submission to a known exercise gets one result, with that line's number. Both
   marks are for its own moves and its own exercise, and it's "not marked" only if the old tracer
   refuses it.
-- A result keeps just the ink that's on the page, and records whether any was off it. Turning that
-  record into the note is only tested.
-- Any other line that's handed over for marking is recorded as skipped, with its number. No line
-  changes an earlier one's result.
+- Any other line, unless it's blank, is recorded as skipped, with its number. No line changes an
+  earlier one's result.
+- A result keeps just the ink that's on the page, and records whether any was off it.
 
 **Credit** (src/entries.stet, src/register.stet, src/gradebook.stet):
 - Every attempt is in just one entry, the one for its own pupil and exercise. Putting the entries in
@@ -105,16 +110,17 @@ the place compares with other shifts, and that the mark uses this search, are on
   it's the earliest pass. The choice among failing or unmarked attempts is only tested.
 - The gradebook's cell for a pupil and an exercise is 1 exactly when one of that pupil's own
   attempts at it passes, and is empty exactly when there were none. Reordering the work or adding to
-  it never takes a 1 away. Laying the cells out in rows, and Total, are only tested.
+  it never takes a 1 away. The choice between 0 and ?, laying the cells out in rows, and Total, are
+  only tested.
 - An attempt whose strokes are the answer's, one for one, always earns its 1. So no old credit is
   lost if the old checker accepts no others, which is only tested.
 
 **The report** (src/report.stet, src/picture.stet):
 - It has a card for every result, or with `--by-pupil` for every entry, and a notice for every
-  skipped line. An entry's card draws the attempt that counts.
-- A failing drawing's card has an entry in its list and a line in its picture for every piece. How
-  one entry or line is written is only tested, and so is that the card shows no other pieces.
-- Nothing else in the picture is painted over the pieces.
+  skipped line. A failing entry's card draws the attempt that counts.
+- A failing drawing's card lists and draws every piece, and nothing else is painted over the pieces.
+  That each is written and placed correctly, that there are no others, and that a passing drawing's
+  card shows its ink, are only tested.
 
 ## What's checked on every call
 That the old tracer's strokes are straight and on the grid.
@@ -123,8 +129,9 @@ That the old tracer's strokes are straight and on the grid.
 - The Python module. That it accepts only the answer's strokes is tried on all pairs of a set of
   short programs, and on slips in one stroke of a generated drawing. If it ever accepted a drawing
   that fails, the summary would count that under "Now fails" or "Loses credit".
-- Splitting the submissions into numbered lines, the table, the totals, the report's headings and
-  the exit code. Generated archives of good, broken and damaged lines are followed through to each.
+- Splitting the submissions into numbered lines and leaving out the blank ones, the table, the
+  totals, the report's headings and the exit code. Generated archives of good, broken and damaged
+  lines are followed through to each.
 - That the table of entries, the report and the gradebook agree, the order of the pupils and the
   entries, the other attempts' line numbers and the class warnings. Generated terms are compared
   with a plain model of the rules.
