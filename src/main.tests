@@ -743,6 +743,99 @@ test "an exact copy of an answer that runs off the page keeps its credit" with s
   })
 }
 
+test "an answer with ink, but none on its page, stops the run even if nobody attempted it"
+    with scenarios {
+  answer = each(
+    "penup forward 20 pendown repeat 4 [forward 4 left 90]",
+    "penup forward 10 pendown forward 5",
+  )
+  attempted = each("faraway", "square")
+  with_tool(() => {
+    write_file(
+      "exercises",
+      """
+        [\{"name": "square", "answer": "repeat 4 [forward 4 left 90]"},
+         \{"name": "faraway", "answer": "{answer}", "page": 10}]
+        """,
+    )
+    write_work([("Ada", attempted, "")])
+    expect run_command("exercises work --gradebook marks") == CommandResult {
+      exit_code: 2,
+      stderr: "fairmark: exercises: the answer to \"faraway\" runs off the page, "
+        + "and has no ink on it\n",
+    }
+
+    expect read_file("marks") is none
+  })
+}
+
+test "an answer that's partly off its page gets one warning, even if nobody attempted it"
+    with scenarios {
+  with_tool(() => {
+    write_file(
+      "exercises",
+      `
+        [{"name": "corner", "answer": "repeat 4 [forward 40 left 90]", "page": 10},
+         {"name": "untried", "answer": "forward 11", "turns": [90], "page": 10}]
+        `,
+    )
+    write_work([
+      ("Ada", "corner", "repeat 4 [forward 40 left 90]"),
+      ("Ben", "corner", "forward 10 back 10 left 90 forward 10"),
+      ("Cy", "corner", ""),
+    ])
+    expect run_command("exercises work") == CommandResult {
+      stdout: """
+        Line  Pupil  Exercise  Old   New   Notes
+           1  Ada    corner    pass  pass  ignoring ink off the page
+           2  Ben    corner    fail  pass
+           3  Cy     corner    fail  fail  2 missing pieces
+
+        Still passes: 1. Now passes: 1. Still fails: 1. Now fails: 0. Not marked: 0.
+
+        """,
+      stderr: """
+        fairmark: the answer to "corner" runs off the page, so only its part on the page is asked for
+        fairmark: the answer to "untried" runs off the page, so only its part on the page is asked for
+
+        """,
+    }
+  })
+}
+
+test "a blank answer, ink along the edge and moves that draw nothing don't run off the page"
+    with scenarios {
+  with_tool(() => {
+    write_file(
+      "exercises",
+      `
+        [{"name": "blank", "answer": "penup forward 20 pendown forward 0",
+          "page": 10, "may_shift": true},
+         {"name": "edge", "answer": "repeat 4 [forward 10 left 90] penup forward 30 pendown forward 0",
+          "page": 10, "may_shift": true}]
+        `,
+    )
+    write_work([
+      ("Ada", "blank", ""),
+      ("Ben", "blank", "forward 1"),
+      ("Ada", "edge", "penup back 6 pendown repeat 4 [forward 10 left 90]"),
+      ("Ben", "edge", "penup back 6 pendown repeat 3 [forward 10 left 90] forward 9"),
+    ])
+    expect run_command("exercises work") == CommandResult {
+      stdout: """
+        Line  Pupil  Exercise  Old   New   Notes
+           1  Ada    blank     fail  pass
+           2  Ben    blank     fail  fail  1 extra piece
+           3  Ada    edge      fail  pass  allowing a shift of (-6, 0)
+           4  Ben    edge      fail  fail  1 missing piece, allowing a shift of (-6, 0)
+
+        Still passes: 0. Now passes: 2. Still fails: 2. Now fails: 0. Not marked: 0.
+
+        """,
+    }
+  })
+}
+
 // Both answers are "forward 4". They're listed against the alphabet's order.
 const two_lines = `[{"name": "b", "answer": "forward 4"}, {"name": "a", "answer": "forward 4"}]`
 
