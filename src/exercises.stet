@@ -1,6 +1,7 @@
 // Reads the teacher's list of exercises, and traces each model answer.
 import json { Json }
-import ./grid { Stroke, max_coordinate }
+import ./grid { Edge, Stroke, draws, max_coordinate }
+import ./marking
 import ./old_checker { OldChecker }
 import ./pages { Page, Reach }
 import ./placement { Leeway, Turn }
@@ -40,6 +41,11 @@ pub fn read_all(source: [u8]) -> Map<Text, Exercise> {
     }
   }
 
+  // A blank page never earns credit for an answer that has ink.
+  claim if succeeds {
+    every _, exercise in result { exercise.fails_blank_pages() }
+  }
+
   entries = json.decode_strict<List<Entry>>(source) catch e { fail Problem.bad_json(e) }
   var by_name = Map<Text, Exercise>()
   for at, entry in entries {
@@ -68,4 +74,14 @@ spec fn Entry.describes(self, exercise: Exercise) -> Bool {
     and exercise.leeway.may_shift == @may_shift
     and exercise.page.reach == @page
     and every turn: Turn { exercise.leeway.turns.has(turn) == @turns.has(turn.degrees) }
+}
+
+spec fn Exercise.fails_blank_pages(self) -> Bool {
+  every drawing: List<Stroke> {
+    if (any edge: Edge { draws(@answer, edge) })
+        and (every edge: Edge { not @page.shows(drawing, edge) })
+        and marking.mark(@answer, @leeway, drawing, @page) returns given {
+      given is :failed(_)
+    }
+  }
 }

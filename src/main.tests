@@ -4,6 +4,7 @@ import random
 import server/scenarios { CommandResult, check_all_or_nothing, read_file, run_command, write_file }
 import ./reading { between }
 import ./remarking { Submission }
+import ./sketches { Scribble, SmallReach, moves_for, on_page, steps_of, strokes_of }
 
 const sample_exercises: [u8] = embed "../sample/exercises.json"
 const sample_submissions: [u8] = embed "../sample/submissions.jsonl"
@@ -832,6 +833,33 @@ test "a blank answer, ink along the edge and moves that draw nothing don't run o
         Still passes: 0. Now passes: 2. Still fails: 2. Now fails: 0. Not marked: 0.
 
         """,
+    }
+  })
+}
+
+test "the teacher is told of any answer that's cut by its page, and a blank page earns nothing" (
+  scribbles: List<Scribble>,
+  reach: SmallReach,
+) with scenarios {
+  answer = strokes_of(scribbles)
+  (whole, seen) = (steps_of(answer), on_page(steps_of(answer), reach))
+  with_tool(() => {
+    write_file(
+      "exercises",
+      """
+        [\{"name": "task", "answer": "{moves_for(answer)}", "page": {reach}}]
+        """,
+    )
+    write_work([("Ada", "task", "")])
+    ran = run_command("exercises work --gradebook marks")
+    told = if seen == whole { 0 } else { 1 }
+    expect ran.stderr.lines().size == told and ran.stderr.count(`"task" runs off the page`) == told
+
+    if seen != whole and seen.is_empty() {
+      expect ran.exit_code == 2 and ran.stdout == "" and read_file("marks") is none
+    } else {
+      expect ran.exit_code == 0
+      expect saved_gradebook().lines()[1] == if whole.is_empty() { "Ada,1,1" } else { "Ada,0,0" }
     }
   })
 }
