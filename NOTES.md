@@ -1,9 +1,7 @@
 # Notes
 
 ## Open questions
-- Should a model answer that runs off its own page be refused? For now it isn't. Rule 2 says that a
-  copy of it passes, and rule 10 that so does all that looks the same, so only its part on the page
-  is asked for. If all of it is off the page, a blank page passes, without warning.
+None.
 
 ## Rules that must always hold
 1. The order of my strokes, their direction and going over a line again never change my mark.
@@ -23,6 +21,7 @@
    about it.
 10. Two marked drawings that look the same on the page get the same new mark and the same pieces.
 11. Ink that's off the page is never shown to me as an extra piece.
+12. A blank page never earns credit for an answer that has ink.
 
 ## Other rules that a user would notice
 - Saved work holds only the moves, so its old mark is worked out again by the old checker.
@@ -57,6 +56,9 @@
   of no length, leaves none to ignore.
 - A shift never excuses a part of the answer by taking it off the page. So a drawing that's shifted
   partly off the page fails, and every missing piece is on the page.
+- An exercise whose answer has ink, but none on its page, stops the run with 2. One whose answer is
+  partly off its page gets one warning, which doesn't change the exit code. Both come as the
+  exercises are read, even if nobody attempted it, and only the first refusal is reported.
 - If the model answer runs off the page, its part on the page is what's shifted, turned and compared
   with a failing drawing. The whole answer passes too, where a permitted shift brings it all on.
 

@@ -51,7 +51,11 @@ any angle that's listed, about the pen's start.
 `"page": 10` says that the children see only 10 squares each way from the pen's start, edges
 included. It can be from 1 to 1,000,000,000. Ink off the page is then left out of the new mark, the
 pieces, the picture and the choice of the attempt that counts, and the Notes end with "ignoring ink
-off the page". If the answer itself runs off the page, only its part on the page is asked for.
+off the page".
+
+If the answer itself runs off the page, you get a warning, and only its part on the page is asked
+for. The exercise is refused if none of the answer's ink is on the page. Either way you're told,
+even if nobody attempted it.
 
 **Submissions** have a JSON object on each line, with `pupil`, `exercise` and `moves`.
 
@@ -77,8 +81,7 @@ only tested, and so is saving the files.
 - A drawing passes if its ink on the page is the answer, or the answer's part on the page, shifted
   or turned as permitted, and only then. So a correct shape that's shifted over the page's edge can
   fail. If several turns fit, the smallest left turn is chosen.
-- A blank page never passes if any of the answer is on the page, whatever shifts are permitted. If
-  none of the answer is on the page, a blank page passes.
+- A blank page never passes if any of the answer is on the page, whatever shifts are permitted.
 - A failing drawing has at least one missing or extra piece.
 - The pieces are exactly how the ink on the page differs from the answer's part on the page, laid in
   one permitted place. So if a shift brings more of the answer onto the page, those correct lines
@@ -94,6 +97,8 @@ only tested, and so is saving the files.
 **The saved work** (src/exercises.stet, src/remarking.stet):
 - Each exercise's name leads to its own answer, shifts, turns and page. That a sound list of
   exercises is accepted is only tested.
+- In every exercise that's accepted, a blank page fails if the answer has any ink. The warning of an
+  answer that's partly off its page is only tested.
 - A line that's a submission to a known exercise gets one result, with that line's number. Both
   marks are for its own moves and its own exercise, and it's "not marked" only if the old tracer
   refuses it.

@@ -22,14 +22,26 @@ pub type Problem =
   | bad_json(json.Error)
   | repeated(name: Text)
   | bad_answer(name: Text, reason: Text)
+  | wholly_off_page(name: Text)
 
 pub fn Problem.message(self) -> Text {
   match self {
     :bad_json(error) => "{error}"
     :repeated(name) => "two exercises are named \"{name}\""
     :bad_answer(name, reason) => "the answer to \"{name}\" can't be drawn: {reason}"
+    :wholly_off_page(name) => "{runs_off(name)}, and has no ink on it"
   }
 }
+
+// An answer that's only partly off its page may be meant, so it's marked, with a warning.
+pub fn warnings(by_name: Map<Text, Exercise>) -> List<Text> {
+  by_name.filter_map((name, exercise) => {
+    if not exercise.page.hides_ink(exercise.answer) { return none }
+    "{runs_off(name)}, so only its part on the page is asked for"
+  })
+}
+
+fn runs_off(name: Str) -> Text { "the answer to \"{name}\" runs off the page" }
 
 // Returns the exercises by name. An unknown field is refused, since a misspelled `may_shift` would
 // quietly fail children who deserve to pass.
@@ -50,6 +62,7 @@ pub fn read_all(source: [u8]) -> Map<Text, Exercise> {
   var by_name = Map<Text, Exercise>()
   for at, entry in entries {
     invariant by_name.size == at
+    invariant every _, exercise in by_name { exercise.fails_blank_pages() }
     invariant every earlier in entries[..at] {
       by_name.get(earlier.name) is some(exercise) and earlier.describes(exercise)
     }
@@ -62,7 +75,13 @@ pub fn read_all(source: [u8]) -> Map<Text, Exercise> {
     turns = Turn.all.filter(turn => entry.turns.has(turn.degrees))
     leeway = Leeway { may_shift: entry.may_shift, turns }
     page = Page { reach: entry.page }
-    by_name[entry.name] = Exercise { answer_moves: entry.answer, answer, leeway, page }
+    if page.hides_ink(answer) and not page.shows_ink(answer) {
+      fail Problem.wholly_off_page(entry.name)
+    }
+
+    exercise = Exercise { answer_moves: entry.answer, answer, leeway, page }
+    proof ink_on_the_page_is_asked_for(exercise)
+    by_name[entry.name] = exercise
   }
 
   by_name
@@ -83,5 +102,23 @@ spec fn Exercise.fails_blank_pages(self) -> Bool {
         and marking.mark(@answer, @leeway, drawing, @page) returns given {
       given is :failed(_)
     }
+  }
+}
+
+proof fn ink_on_the_page_is_asked_for(exercise: Exercise) {
+  (answer, leeway, page) = (exercise.answer, exercise.leeway, exercise.page)
+
+  require not page.hides_ink(answer) or page.shows_ink(answer)
+
+  claim exercise.fails_blank_pages()
+
+  prove every drawing: List<Stroke> {
+    if (any edge: Edge { page.shows(answer, edge) })
+        and (every edge: Edge { not page.shows(drawing, edge) })
+        and marking.mark(answer, leeway, drawing, page) returns given {
+      given is :failed(_)
+    }
+  } by {
+    marking.blank_page_fails(answer, leeway, drawing, page)
   }
 }

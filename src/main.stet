@@ -111,6 +111,7 @@ fn unsaved(output: Str, error: io.Error) -> Failure {
 fn run(options: Options) -> u8 {
   refuse_to_overwrite_input(options)
   by_name = read_exercises(options)
+  for warning in exercises.warnings(by_name) { complain(warning) }
   class = read_class(options)
   results = remark_submissions(options, by_name)
   refuse_misplaced_gradebook(options)

@@ -59,6 +59,20 @@ fn Page.crop_stroke(self, stroke: Stroke) -> Stroke? {
   Stroke { from: Point { x: x1, y: y1 }, to: Point { x: x2, y: y2 } }
 }
 
+// Whether any of the strokes' ink is on the page.
+pub fn Page.shows_ink(self, strokes: [Stroke]) -> Bool {
+  claim result == any edge: Edge { @shows(strokes, edge) }
+
+  kept = @crop(strokes)
+  prove every stroke in kept {
+    if stroke.from != stroke.to {
+      draws(kept, first_edge(stroke.from.spot(), stroke.to.spot()))
+    }
+  }
+
+  kept.any(stroke => stroke.from != stroke.to)
+}
+
 // Whether any of the strokes' ink is off the page.
 pub fn Page.hides_ink(self, strokes: [Stroke]) -> Bool {
   claim result == any edge: Edge { draws(strokes, edge) and not @has(edge) }
