@@ -804,6 +804,27 @@ test "an answer that's partly off its page gets one warning, even if nobody atte
   })
 }
 
+test "an answer that may shift stops the run if any of its ink is off the page" with scenarios {
+  is_attempted = each(true, false)
+  with_tool(() => {
+    write_file(
+      "exercises",
+      `[{"name": "roomy", "answer": "repeat 4 [forward 12 left 90]", "page": 10, "may_shift": true}]`,
+    )
+    centered = "penup back 6 right 90 forward 6 left 90 pendown"
+    write_work([
+      ("Ada", "roomy", "{centered} repeat 3 [forward 12 left 90] forward 11"),
+      ("Ben", "roomy", "forward 10 back 10 left 90 forward 10"),
+    ])
+    if not is_attempted { write_work([]) }
+    expect run_command("exercises work") == CommandResult {
+      exit_code: 2,
+      stderr: "fairmark: exercises: the answer to \"roomy\" runs off the page, "
+        + "which isn't allowed with may_shift\n",
+    }
+  })
+}
+
 test "a blank answer, ink along the edge and moves that draw nothing don't run off the page"
     with scenarios {
   with_tool(() => {
