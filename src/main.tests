@@ -2,9 +2,10 @@
 import json
 import random
 import server/scenarios { CommandResult, check_all_or_nothing, read_file, run_command, write_file }
+import ./grid { Stroke }
 import ./reading { between }
 import ./remarking { Submission }
-import ./sketches { Scribble, SmallReach, moves_for, on_page, steps_of, strokes_of }
+import ./sketches { Scribble, SmallReach, moves_for, on_page, steps_of, stroke, strokes_of }
 
 const sample_exercises: [u8] = embed "../sample/exercises.json"
 const sample_submissions: [u8] = embed "../sample/submissions.jsonl"
@@ -858,30 +859,55 @@ test "a blank answer, ink along the edge and moves that draw nothing don't run o
   })
 }
 
+fn write_task(answer: [Stroke], may_shift: Bool, reach: Int) {
+  write_file(
+    "exercises",
+    """
+      [\{"name": "task", "answer": "{moves_for(answer)}", "may_shift": {may_shift}, "page": {reach}}]
+      """,
+  )
+}
+
 test "the teacher is told of any answer that's cut by its page, and a blank page earns nothing" (
   scribbles: List<Scribble>,
+  may_shift: Bool,
   reach: SmallReach,
 ) with scenarios {
   answer = strokes_of(scribbles)
   (whole, seen) = (steps_of(answer), on_page(steps_of(answer), reach))
   with_tool(() => {
-    write_file(
-      "exercises",
-      """
-        [\{"name": "task", "answer": "{moves_for(answer)}", "page": {reach}}]
-        """,
-    )
+    write_task(answer, may_shift, reach)
     write_work([("Ada", "task", "")])
     ran = run_command("exercises work --gradebook marks")
     told = if seen == whole { 0 } else { 1 }
     expect ran.stderr.lines().size == told and ran.stderr.count(`"task" runs off the page`) == told
 
-    if seen != whole and seen.is_empty() {
+    if seen != whole and (may_shift or seen.is_empty()) {
       expect ran.exit_code == 2 and ran.stdout == "" and read_file("marks") is none
     } else {
       expect ran.exit_code == 0
       expect saved_gradebook().lines()[1] == if whole.is_empty() { "Ada,1,1" } else { "Ada,0,0" }
     }
+  })
+}
+
+test "no line of an unfinished answer is called extra, if the whole would fit on the page" (
+  scribbles: List<Scribble>,
+  reach: SmallReach,
+) with scenarios {
+  steps = steps_of(strokes_of(scribbles)).keys()
+  (xs, ys) = (steps.flat_map(s => [s.x1, s.x2]), steps.flat_map(s => [s.y1, s.y2]))
+
+  // The child works in the page's bottom left corner, and leaves out one step.
+  (right, up) = (-reach - (xs.min() else return), -reach - (ys.min() else return))
+  whole = steps.map(s => stroke(s.x1 + right, s.y1 + up, s.x2 + right, s.y2 + up))
+  if on_page(steps_of(whole), reach) != steps_of(whole) { return }
+  with_tool(() => {
+    write_task(strokes_of(scribbles), true, reach)
+    write_work([("Ada", "task", moves_for(whole[1..]))])
+    ran = run_command("exercises work")
+    expect ran.exit_code == 2
+      or (ran.stdout.contains("fail  1 missing piece") and not ran.stdout.contains("extra"))
   })
 }
 
