@@ -56,11 +56,10 @@ None.
   of no length, leaves none to ignore.
 - A shift never excuses a part of the answer by taking it off the page. So a drawing that's shifted
   partly off the page fails, and every missing piece is on the page.
-- An exercise whose answer has ink, but none on its page, stops the run with 2. One whose answer is
-  partly off its page gets one warning, which doesn't change the exit code. Both come as the
-  exercises are read, even if nobody attempted it, and only the first refusal is reported.
-- If the model answer runs off the page, its part on the page is what's shifted, turned and compared
-  with a failing drawing. The whole answer passes too, where a permitted shift brings it all on.
+- An answer with ink off its page stops the run with 2 if it has none on the page, or if it may
+  shift. Otherwise it gets one warning, which doesn't change the exit code, and its part on the page
+  is what's turned and compared. Both come as the exercises are read, even if nobody attempted that
+  one, and only the first refusal is reported.
 
 ### Entries
 - All of one pupil's attempts at one exercise make an entry. Names match exactly. A skipped line

@@ -54,7 +54,8 @@ pieces, the picture and the choice of the attempt that counts, and the Notes end
 off the page".
 
 If the answer itself runs off the page, you get a warning, and only its part on the page is asked
-for. The exercise is refused if none of the answer's ink is on the page. Either way you're told,
+for. The exercise is refused if none of the answer's ink is on the page. With `may_shift`, it's
+refused if any of that ink is off the page, since nobody can tell how much was meant. You're told
 even if nobody attempted it.
 
 **Submissions** have a JSON object on each line, with `pupil`, `exercise` and `moves`.
@@ -84,8 +85,7 @@ only tested, and so is saving the files.
 - A blank page never passes if any of the answer is on the page, whatever shifts are permitted.
 - A failing drawing has at least one missing or extra piece.
 - The pieces are exactly how the ink on the page differs from the answer's part on the page, laid in
-  one permitted place. So if a shift brings more of the answer onto the page, those correct lines
-  can be shown as extra in a failing drawing.
+  one permitted place.
 - Every piece is on the page, and the pen can reach every missing one. Adding the missing pieces and
   rubbing out the extra ones gives strokes that pass.
 
@@ -97,8 +97,8 @@ only tested, and so is saving the files.
 **The saved work** (src/exercises.stet, src/remarking.stet):
 - Each exercise's name leads to its own answer, shifts, turns and page. That a sound list of
   exercises is accepted is only tested.
-- In every exercise that's accepted, a blank page fails if the answer has any ink. The warning of an
-  answer that's partly off its page is only tested.
+- In every exercise that's accepted, a blank page fails if the answer has any ink, and an answer
+  that may shift has no ink off its page. The warning of any other that does is only tested.
 - A line that's a submission to a known exercise gets one result, with that line's number. Both
   marks are for its own moves and its own exercise, and it's "not marked" only if the old tracer
   refuses it.

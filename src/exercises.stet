@@ -23,6 +23,7 @@ pub type Problem =
   | repeated(name: Text)
   | bad_answer(name: Text, reason: Text)
   | wholly_off_page(name: Text)
+  | shiftable_off_page(name: Text)
 
 pub fn Problem.message(self) -> Text {
   match self {
@@ -30,6 +31,7 @@ pub fn Problem.message(self) -> Text {
     :repeated(name) => "two exercises are named \"{name}\""
     :bad_answer(name, reason) => "the answer to \"{name}\" can't be drawn: {reason}"
     :wholly_off_page(name) => "{runs_off(name)}, and has no ink on it"
+    :shiftable_off_page(name) => "{runs_off(name)}, which isn't allowed with may_shift"
   }
 }
 
@@ -58,11 +60,17 @@ pub fn read_all(source: [u8]) -> Map<Text, Exercise> {
     every _, exercise in result { exercise.fails_blank_pages() }
   }
 
+  // An answer that may shift is wholly on its page, so all of it is asked for.
+  claim if succeeds {
+    every _, exercise in result { exercise.is_whole_if_shiftable() }
+  }
+
   entries = json.decode_strict<List<Entry>>(source) catch e { fail Problem.bad_json(e) }
   var by_name = Map<Text, Exercise>()
   for at, entry in entries {
     invariant by_name.size == at
     invariant every _, exercise in by_name { exercise.fails_blank_pages() }
+    invariant every _, exercise in by_name { exercise.is_whole_if_shiftable() }
     invariant every earlier in entries[..at] {
       by_name.get(earlier.name) is some(exercise) and earlier.describes(exercise)
     }
@@ -75,8 +83,11 @@ pub fn read_all(source: [u8]) -> Map<Text, Exercise> {
     turns = Turn.all.filter(turn => entry.turns.has(turn.degrees))
     leeway = Leeway { may_shift: entry.may_shift, turns }
     page = Page { reach: entry.page }
-    if page.hides_ink(answer) and not page.shows_ink(answer) {
-      fail Problem.wholly_off_page(entry.name)
+    if page.hides_ink(answer) {
+      if not page.shows_ink(answer) { fail Problem.wholly_off_page(entry.name) }
+
+      // A shift could bring more of it onto the page, and nobody can tell how much was meant.
+      if leeway.may_shift { fail Problem.shiftable_off_page(entry.name) }
     }
 
     exercise = Exercise { answer_moves: entry.answer, answer, leeway, page }
@@ -93,6 +104,12 @@ spec fn Entry.describes(self, exercise: Exercise) -> Bool {
     and exercise.leeway.may_shift == @may_shift
     and exercise.page.reach == @page
     and every turn: Turn { exercise.leeway.turns.has(turn) == @turns.has(turn.degrees) }
+}
+
+spec fn Exercise.is_whole_if_shiftable(self) -> Bool {
+  every edge: Edge {
+    if @leeway.may_shift and draws(@answer, edge) { @page.has(edge) }
+  }
 }
 
 spec fn Exercise.fails_blank_pages(self) -> Bool {

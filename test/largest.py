@@ -70,15 +70,17 @@ assert rows == [
 ], rows
 
 # The same, on a page that cuts the stairs after 10,000 risers and hides the ends of the wide line.
+# An answer that may shift has to fit its page, so "flight" is just that much of the stairs.
 rows, _ = run(
     [
-        exercise("stairs", stairs * 25_000) | {"page": 20_000},
-        exercise("wide", wide) | {"page": 999_999_999},
+        exercise("stairs", stairs * 25_000) | {"page": 20_000, "may_shift": False},
+        exercise("flight", stairs * 10_000 + "forward 1") | {"page": 20_000},
+        exercise("wide", wide) | {"page": 999_999_999, "may_shift": False},
     ],
     [
         ("stairs", stairs * 25_000),
-        ("stairs", "right 90 " + stairs * 10_000 + "forward 1"),
-        ("stairs", stairs * 9_999 + "forward 1 left 90 forward 1000000"),
+        ("flight", "right 90 " + stairs * 10_000 + "forward 1"),
+        ("flight", stairs * 9_999 + "forward 1 left 90 forward 1000000"),
         ("stairs", stairs * 25_000 + "forward 1"),
         ("wide", "left 90 " + wide),
         ("wide", wide + " left 90 forward 1"),
