@@ -79,9 +79,10 @@ only tested, and so is saving the files.
   Nor does ink off the page: two drawings that look the same on it get the same mark and pieces.
 - A drawing whose strokes are the answer's, one for one, passes, even if they run off the page. That
   the old checker accepts no others is only tested.
-- A drawing passes if its ink on the page is the answer, or the answer's part on the page, shifted
-  or turned as permitted, and only then. So a correct shape that's shifted over the page's edge can
-  fail. If several turns fit, the smallest left turn is chosen.
+- A drawing passes if its ink on the page is the answer's part on the page, shifted or turned as
+  permitted, and only then. So a correct shape that's shifted over the page's edge can fail. If
+  several turns fit, the smallest left turn is chosen.
+- In any exercise that isn't refused, the whole answer passes in every permitted place on the page.
 - A blank page never passes if any of the answer is on the page, whatever shifts are permitted.
 - A failing drawing has at least one missing or extra piece.
 - The pieces are exactly how the ink on the page differs from the answer's part on the page, laid in

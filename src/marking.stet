@@ -13,27 +13,16 @@ pub data Difference { placement: Placement, missing: List<Run>, extra: List<Run>
 pub fn mark(answer: [Stroke], leeway: Leeway, drawing: [Stroke], page: Page = Page {}) -> Mark {
   spec asked = page.crop(answer)
 
-  // A drawing passes if it looks like the answer, or like the answer's part on the page, in a
-  // permitted place, and only then.
+  // A drawing passes if it looks like the answer's part on the page, in a permitted place, and only
+  // then.
   claim if result is :passed(found) {
-    leeway.permits(found)
-      and (is_same(asked, found, drawing, page) or is_same(answer, found, drawing, page))
+    leeway.permits(found) and is_same(asked, found, drawing, page)
   }
 
+  // If it fits in several places, the smallest left turn is the one that's reported.
   claim every place: Placement {
-    if leeway.permits(place)
-        and (is_same(asked, place, drawing, page) or is_same(answer, place, drawing, page)) {
-      result is :passed(_)
-    }
-  }
-
-  // If what it matches fits in several places, the smallest left turn is the one that's reported.
-  claim if result is :passed(found) {
-    matched = if is_same(asked, found, drawing, page) { asked } else { answer }
-    every place: Placement {
-      if leeway.permits(place) and is_same(matched, place, drawing, page) {
-        found.turn.degrees <= place.turn.degrees
-      }
+    if leeway.permits(place) and is_same(asked, place, drawing, page) {
+      result is :passed(found) and found.turn.degrees <= place.turn.degrees
     }
   }
 
@@ -79,11 +68,6 @@ fn mark_ink(answer: [Stroke], leeway: Leeway, drawn: Ink, page: Page) -> Mark {
   // The answer is cropped before it's shifted, or a shift off the page would match a blank one.
   asked = page.crop(answer)
   if placement.exact(asked, leeway, drawn) is some(found) { return :passed(found) }
-
-  // If the answer runs off the page, a shift may still bring all of it on.
-  if asked != answer and placement.exact(answer, leeway, drawn) is some(found) {
-    return :passed(found)
-  }
 
   place = closest.place(asked, leeway, drawn, page)
   wanted = place.ink(asked)
@@ -169,6 +153,25 @@ pub proof fn exact_match_still_passes(
   claim if mark(answer, leeway, drawing, page) returns given { given is :passed(_) }
 
   prove is_same(page.crop(answer), Placement {}, drawing, page)
+}
+
+// In every exercise that's accepted, the whole answer passes in any permitted place on the page.
+pub proof fn whole_answer_passes(
+  answer: [Stroke],
+  leeway: Leeway,
+  place: Placement,
+  drawing: [Stroke],
+  page: Page,
+) {
+  require not (leeway.may_shift and page.hides_ink(answer))
+  require leeway.permits(place) and is_same(answer, place, drawing, page)
+  claim if mark(answer, leeway, drawing, page) returns given { given is :passed(_) }
+
+  asked = page.crop(answer)
+  prove every edge: Edge { place.draws(asked, edge) == place.draws(answer, edge) } by {
+    placement.draws_its_source(answer, place, edge)
+    placement.draws_its_source(asked, place, edge)
+  }
 }
 
 // However the answer may be shifted, a blank page can't pass if any of the answer is on the page.

@@ -193,14 +193,6 @@ test "of an answer that runs off the page, only the part on it is asked for" {
   expect mark([stroke(6, 0, 8, 0)], leeway, [], page) == :passed(Placement {})
 }
 
-test "an answer that runs off the page may be shifted along its edge, or wholly onto it" {
-  (right, up) = each((0, 2), (-4, 0))
-  (line, drawing) = ([stroke(0, 0, 8, 0)], [stroke(right, up, right + 8, up)])
-  expect mark(line, Leeway { may_shift: true }, drawing, Page { reach: 5 })
-    == :passed(Placement { shift: Shift { right, up } })
-  expect mark(line, Leeway {}, drawing, Page { reach: 5 }) is :failed(_)
-}
-
 // Like model_closest, but it tries each shift that leaves all the answer's steps on the page.
 fn model_closest_on_page(
   answer: Set<Step>,
@@ -228,10 +220,11 @@ fn expect_modeled_on_page(answer: [Stroke], leeway: Leeway, drawing: [Stroke], r
   (whole, drawn) = (steps_of(answer), on_page(steps_of(drawing), reach))
   asked = on_page(whole, reach)
   result = mark(answer, leeway, drawing, Page { reach })
-  expect (result is :passed(_))
-    == (model_passes(asked, leeway, drawn) or model_passes(whole, leeway, drawn))
+  expect (result is :passed(_)) == model_passes(asked, leeway, drawn)
+  is_refused = leeway.may_shift and asked != whole
+  if not is_refused and model_passes(whole, leeway, drawn) { expect result is :passed(_) }
   match result {
-    :passed(place) => expect placed(asked, place) == drawn or placed(whole, place) == drawn
+    :passed(place) => expect placed(asked, place) == drawn
     :failed(difference) => {
       (wanted, missing) = (placed(asked, difference.placement), steps_along(difference.missing))
       expect missing == wanted.difference(drawn) and on_page(missing, reach) == missing
