@@ -22,6 +22,8 @@ None.
 10. Two marked drawings that look the same on the page get the same new mark and the same pieces.
 11. Ink that's off the page is never shown to me as an extra piece.
 12. A blank page never earns credit for an answer that has ink.
+13. Rewriting the saved work while it's being marked never silently costs me credit.
+    (README.md gives the limit, for a rewrite that can't be noticed.)
 
 ## Other rules that a user would notice
 - Saved work holds only the moves, so its old mark is worked out again by the old checker.

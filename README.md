@@ -58,7 +58,15 @@ for. The exercise is refused if none of the answer's ink is on the page. With `m
 refused if any of that ink is off the page, since nobody can tell how much was meant. You're told
 even if nobody attempted it.
 
-**Submissions** have a JSON object on each line, with `pupil`, `exercise` and `moves`.
+**Submissions** have a JSON object on each line, with `pupil`, `exercise` and `moves`. They may come
+through a pipe. A file is read whole before the marking starts, so lines that are added later, or
+another file that's renamed over it, are left for the next run. If it's rewritten in place during
+the marking, as `cp` does, the run says that it changed, writes nothing and exits with 2.
+
+A rewrite that's only part done when the file is read can't always be noticed. If it emptied the
+file first, the rest looks like added lines, and only the part that was there is marked. The same
+goes for one that stalls until the marking is over, and for a pipe whose writer stops early or is
+itself reading a file that changes. So let a copy finish before you start, or rename it into place.
 
 **The class** is a JSON list of names, such as `["Lee, Jo", "Chloé"]`. Names have to match exactly.
 
@@ -138,6 +146,8 @@ That the old tracer's strokes are straight and on the grid.
 - Splitting the submissions into numbered lines and leaving out the blank ones, the table, the
   totals, the report's headings and the exit code. Generated archives of good, broken and damaged
   lines are followed through to each.
+- That one whole version of the submissions is marked. Generated files are rewritten, added to or
+  renamed over before each of the run's file operations, and a real one during a real run.
 - That the table of entries, the report and the gradebook agree, the order of the pupils and the
   entries, the other attempts' line numbers and the class warnings. Generated terms are compared
   with a plain model of the rules.

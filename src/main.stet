@@ -11,6 +11,7 @@ import ./gradebook
 import ./register { Register }
 import ./remarking { Results }
 import ./report
+import ./saved_work
 import ./summary
 
 // Marks saved drawings again, whatever the order of their strokes, and compares the marks.
@@ -51,7 +52,7 @@ fn read_class(options: Options) -> Set<Text>? {
 
 fn remark_submissions(options: Options, by_name: Map<Text, Exercise>) -> Results {
   var results = Results.new(), line_number = 0
-  io.reader(options.submissions.path()).each_line(line => {
+  saved_work.each_line(options.submissions.path(), line => {
     line_number += 1
     if not line.trim().is_empty() { results.add(by_name, line_number, line) }
   }) catch e {

@@ -1106,3 +1106,11 @@ test "whenever the submissions change, one whole version is marked, or a rewrite
     while expect_one_version(first, meddling, other, operation) { operation += 1 }
   })
 }
+
+test "a longer version of the submissions isn't cut to the old one's size" with scenarios {
+  with_tool(() => {
+    write_file("exercises", just_a_line)
+    var operation = 1
+    while expect_one_version([:ada], :rewrite, [:zed, :zed], operation) { operation += 1 }
+  })
+}
