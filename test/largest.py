@@ -39,6 +39,8 @@ def exercise(name, answer):
     return {"name": name, "answer": answer, "may_shift": True, "turns": [90, 180, 270]}
 
 
+closer = "a closer place may exist"
+
 # 100,000 moves, which leave 50,000 runs that can't be merged.
 stairs = "forward 1 left 90 forward 2 right 90 "
 wide = "forward 1000000000 back 2000000000"
@@ -58,7 +60,7 @@ rows, _ = run(
 assert rows == [
     "pass pass",
     "fail pass allowing a 270° left turn",
-    "fail fail 1 extra piece",
+    f"fail fail 1 extra piece, {closer}",
     "- - the program makes more than 100,000 moves",
     "fail pass allowing a 90° left turn",
     "fail fail 1 extra piece",
@@ -92,7 +94,7 @@ assert rows == [
     f"pass pass {ignoring}",
     # What's on the page starts and ends with a tread, so it's the same either way up.
     "fail pass allowing a 90° left turn and a shift of (20000, -10001)",
-    f"fail fail 1 missing piece, {ignoring}",
+    f"fail fail 1 missing piece, {closer}, {ignoring}",
     "- - the program makes more than 100,000 moves",
     f"fail pass allowing a 90° left turn, {ignoring}",
     f"fail pass {ignoring}",
@@ -112,7 +114,7 @@ def scattered(seed):
 
 
 rows, _ = run([exercise("dashes", scattered(1))], [("dashes", scattered(2))])
-assert rows[0].startswith("fail fail "), rows
+assert rows[0].startswith("fail fail ") and closer not in rows[0], rows
 
 
 # 1,000 single steps, each an (x, y, degrees). They start on even squares, so none of them join.
@@ -137,11 +139,13 @@ left = 1000 - max(shifts.values())
 unturned = {"name": "specks", "answer": moves_for(wanted), "may_shift": True}
 rows, _ = run([unturned], [("specks", moves_for(drawn))])
 assert rows[0].startswith(f"fail fail {left} missing pieces, {left} extra pieces"), rows
+assert closer not in rows[0], rows
 
 # Spread over the grid, they have billions of crossings, so the search has to stop early.
 far_apart = exercise("specks", moves_for(specks(1, 10**6)))
 rows, _ = run([far_apart], [("specks", moves_for(specks(2, 10**6)))])
 assert rows[0].startswith("fail fail 999 missing pieces, 999 extra pieces"), rows
+assert rows[0].endswith(closer), rows
 
 square = "repeat 4 [forward 4 left 90]"
 attempts = [square, "repeat 4 [back 4 left 90]", "repeat 3 [forward 4 right 90]", "hop"]
