@@ -1,9 +1,11 @@
 import ./grid { Shift }
 import ./placement { Turn }
+import ./remarking { Marked }
 import ./sketches {
   Scribble, Small, SmallReach, Step, most_shared, on_page, step, steps_along, steps_of, stroke,
   strokes_of,
 }
+import ./summary
 
 fn square() -> List<Stroke> {
   [stroke(0, 0, 2, 0), stroke(2, 0, 2, 2), stroke(2, 2, 0, 2), stroke(0, 2, 0, 0)]
@@ -126,8 +128,19 @@ fn model_closest(answer: Set<Step>, leeway: Leeway, drawn: Set<Step>) -> (Turn, 
   fits.min_by(((turn, missing)) => (missing, turn.degrees)) else panic("there's always one turn")
 }
 
+fn notes_on(given: Mark) -> Text {
+  summary.notes(:marked(Marked {
+    drawing: [],
+    has_ink_off_page: false,
+    passed_before: false,
+    mark: given,
+  }))
+}
+
 fn expect_closest(answer: [Stroke], leeway: Leeway, drawing: [Stroke]) {
-  reported = match mark(answer, leeway, drawing) {
+  given = mark(answer, leeway, drawing)
+  expect not notes_on(given).contains("closer")
+  reported = match given {
     :passed(place) => (place.turn, 0)
     :failed(difference) => (difference.placement.turn, steps_along(difference.missing).size)
   }
@@ -150,9 +163,10 @@ data Border { motif: Scribble, per_side: Repeats }
 type Repeats = Int where 30 <= it <= 60
 type Tenths = Int where 0 <= it <= 4
 
-fn Border.strokes(self) -> List<Stroke> {
-  corner = 3 * @per_side
-  var side = strokes_of([@motif]).flat_map(s => List.filled_by(@per_side, i => {
+fn Border.strokes(self, times_longer: Int = 1) -> List<Stroke> {
+  per_side = times_longer * @per_side
+  corner = 3 * per_side
+  var side = strokes_of([@motif]).flat_map(s => List.filled_by(per_side, i => {
     stroke(s.from.x - corner + 6 * i, s.from.y - corner, s.to.x - corner + 6 * i, s.to.y - corner)
   }))
 
@@ -174,6 +188,19 @@ test "any stretch of a long pattern is shown against the closest place too" (
   answer = border.strokes()
   drawing = attempt.at(answer[answer.size * left_out.0 / 10..answer.size * (10 - left_out.1) / 10])
   expect_closest(answer, Leeway { may_shift: true, turns: [turn] }, drawing)
+}
+
+test "however long a pattern is, right lines are never called extra without a word" (
+  border: Border,
+  left_out: (Tenths, Tenths),
+  turn: Turn,
+  shift: (Small, Small),
+) {
+  answer = border.strokes(times_longer: 20)
+  stretch = answer[answer.size * left_out.0 / 10..answer.size * (10 - left_out.1) / 10]
+  drawing = Attempt { turn, shift, forgotten: 1, slip: none }.at(stretch)
+  notes = notes_on(mark(answer, Leeway { may_shift: true, turns: [turn] }, drawing))
+  expect not notes.contains("extra") or notes.ends_with("a closer place may exist")
 }
 
 test "a shift can't excuse a part of the answer by taking it off the page" {
