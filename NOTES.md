@@ -24,6 +24,8 @@ None.
 12. A blank page never earns credit for an answer that has ink.
 13. Rewriting the saved work while it's being marked never silently costs me credit.
     (README.md gives the limit, for a rewrite that can't be noticed.)
+14. My failing drawing is compared at the closest place, or its Notes say that a closer one may
+    exist.
 
 ## Other rules that a user would notice
 - Saved work holds only the moves, so its old mark is worked out again by the old checker.
@@ -38,7 +40,9 @@ None.
 - For a failing drawing, the two rules above have a limit. Every shift is searched for up to 100
   straight lines in each of the answer and the drawing, and for up to 1,000 each if neither is over
   300 squares across. (What counts is the two numbers multiplied.) Beyond that, a closer place or a
-  smaller turn may be overlooked without warning. Who passes is never affected.
+  smaller turn may be overlooked. Who passes is never affected.
+- If the search was cut short for any permitted turn, the Notes say "a closer place may exist", even
+  if nothing is missing. That comes last, but before "ignoring ink off the page".
 - Commands may be in either case, a distance or an angle may be negative, and a number has at most
   ten digits. Each time around a `repeat` counts as a move.
 - A pupil's attempts are marked one by one, and are told apart by their line numbers.

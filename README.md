@@ -46,7 +46,9 @@ any of them passes. These options combine with each other and with `--report`:
 ## The files
 **Exercises** are a JSON list. Each has a `name` and the `answer`'s moves. `"may_shift": true`
 accepts the drawing anywhere on the grid, and `"turns": [90, 180, 270]` accepts it turned left by
-any angle that's listed, about the pen's start.
+any angle that's listed, about the pen's start. A failing drawing is compared with the answer in the
+closest permitted place. For a very large one, the search for a shift may be cut short, and the
+Notes then say "a closer place may exist".
 
 `"page": 10` says that the children see only 10 squares each way from the pen's start, edges
 included. It can be from 1 to 1,000,000,000. Ink off the page is then left out of the new mark, the
@@ -102,6 +104,7 @@ only tested, and so is saving the files.
 - No permitted turn of the unshifted answer has fewer steps missing, and no smaller one has as few.
   That no other shift is closer is only tested. So are counting the steps, and that the mark uses
   this search.
+- The search is never cut short without `may_shift`.
 
 **The saved work** (src/exercises.stet, src/remarking.stet):
 - Each exercise's name leads to its own answer, shifts, turns and page. That a sound list of
@@ -159,6 +162,7 @@ That the old tracer's strokes are straight and on the grid.
 - That a failing drawing is shown against the closest shift, with a tie going to the smallest left
   turn. That's compared with trying every shift on small drawings and pages, on long patterns and on
   one drawing of 1,000 lines. Past the limits in NOTES.md, not every shift is tried, so correct
-  lines may be shown as extra. That never affects who passes.
+  lines may be shown as extra. That never affects who passes. That the Notes then say so, and never
+  do within the limits, is tried on each side of both limits, and on generated patterns and searches.
 - That a run ends without an overflow or a crash. That's tried on drawings as wide as the grid, at
   the move limit, on very deep repeats and on 100,000 submissions.

@@ -11,19 +11,25 @@ const voting_runs = 64
 const shifts_to_try = 32
 const most_pairs_to_search = 1_000_000  // With more pairs of runs, only likely shifts are tried.
 
+// If the search was cut short, a closer place may exist.
+pub data Closest { placement: Placement, is_search_cut_short: Bool = false }
+
 // The answer's length is the same in every place, so less that's missing is also less that's extra.
-pub fn place(answer: [Stroke], leeway: Leeway, drawn: Ink, page: Page = Page {}) -> Placement {
+pub fn place(answer: [Stroke], leeway: Leeway, drawn: Ink, page: Page = Page {}) -> Closest {
   proved require Placement {}.is_on_page(answer, page)
-  claim leeway.permits(result) and result.is_on_page(answer, page)
+  claim leeway.permits(result.placement) and result.placement.is_on_page(answer, page)
+  claim if result.is_search_cut_short { leeway.may_shift }
 
   // No permitted turn fits better without a shift, and no smaller one fits as well.
   claim every turn: Turn {
-    if leeway.permits(Placement { turn }) and missing_at(result, answer, drawn) returns missing {
-      is_preferred(result.turn, missing, turn, answer, drawn)
+    if leeway.permits(Placement { turn })
+        and missing_at(result.placement, answer, drawn) returns missing {
+      is_preferred(result.placement.turn, missing, turn, answer, drawn)
     }
   }
 
   var best = Best { place: Placement {}, missing: missing_at(Placement {}, answer, drawn) }
+  var is_search_cut_short = false
   for at, turn in Turn.all {
     invariant if missing_at(best.place, answer, drawn) returns missing { missing == best.missing }
     invariant best.place.turn is :unturned or Int(best.place.turn) < at
@@ -34,11 +40,12 @@ pub fn place(answer: [Stroke], leeway: Leeway, drawn: Ink, page: Page = Page {})
     }
 
     if leeway.permits_turn(turn) {
-      best.consider_turn(turn, answer, leeway.may_shift, drawn, page)
+      is_cut_short = best.consider_turn(turn, answer, leeway.may_shift, drawn, page)
+      if is_cut_short { is_search_cut_short = true }
     }
   }
 
-  best.place
+  Closest { placement: best.place, is_search_cut_short }
 }
 
 spec fn is_preferred(turn: Turn, missing: Int, other: Turn, answer: [Stroke], drawn: Ink) -> Bool {
@@ -53,6 +60,7 @@ fn missing_at(where_laid: Placement, answer: [Stroke], drawn: Ink) -> Int {
 
 data Best { place: Placement, missing: Int }
 
+// Returns whether the search for this turn's best shift was cut short.
 fn Best.consider_turn(
   edit self,
   turn: Turn,
@@ -60,8 +68,9 @@ fn Best.consider_turn(
   may_shift: Bool,
   drawn: Ink,
   page: Page,
-) {
+) -> Bool {
   proved require Placement {}.is_on_page(answer, page)
+  claim if result { may_shift }
   claim if missing_at(Placement { turn }, answer, drawn) returns unshifted { @missing <= unshifted }
   claim self == old self
     or (@missing < old @missing and @place.turn == turn and (may_shift or @place.shift == Shift {}))
@@ -72,7 +81,7 @@ fn Best.consider_turn(
 
   turned = turn.ink(answer)
   @consider(Placement { turn }, turned, drawn)
-  if not may_shift { return }
+  if not may_shift { return false }
 
   // A missing piece that's off the page could never be drawn, or would be ignored if it were.
   room = turn.room(answer, page)
@@ -81,11 +90,14 @@ fn Best.consider_turn(
   }
 
   // A shift that was overlooked here would lose a tie to a larger turn.
-  if turned.runs.size * drawn.runs.size > most_pairs_to_search { return }
+  if turned.runs.size * drawn.runs.size > most_pairs_to_search { return true }
   to_beat = turned.runs.sum(run => run.steps()) - @missing
-  if overlap.best_shift(turned, drawn, room, to_beat) is some(shift) {
+  found = overlap.best_shift(turned, drawn, room, to_beat)
+  if found.shift is some(shift) {
     @consider(Placement { turn, shift: room.nearest(shift) }, turned, drawn)
   }
+
+  found.is_cut_short
 }
 
 // A tie goes to the place that's tried first, so the answer isn't moved for nothing.

@@ -8,21 +8,22 @@ fn flag() -> List<Stroke> { [stroke(0, 0, 0, 5), stroke(0, 5, 2, 3), stroke(2, 3
 
 test "a stray line doesn't drag the answer off the rest of the drawing" {
   drawn = Ink.of([stroke(9, 9, 4, 9), stroke(4, 9, 6, 11), stroke(-20, -20, 20, -20)])
-  expect place(flag(), anywhere(), drawn)
+  expect place(flag(), anywhere(), drawn).placement
     == Placement { turn: :quarter, shift: Shift { right: 9, up: 9 } }
 }
 
 test "the answer is moved only as the exercise permits" {
   drawn = Ink.of([stroke(0, 0, -5, 0), stroke(7, 0, 7, 4)])
-  expect place(flag(), Leeway {}, drawn) == Placement {}
-  expect place(flag(), Leeway { turns: [:quarter] }, drawn) == Placement { turn: :quarter }
-  expect place(flag(), Leeway { may_shift: true }, drawn)
+  expect place(flag(), Leeway {}, drawn).placement == Placement {}
+  expect place(flag(), Leeway { turns: [:quarter] }, drawn).placement
+    == Placement { turn: :quarter }
+  expect place(flag(), Leeway { may_shift: true }, drawn).placement
     == Placement { shift: Shift { right: 7, up: 0 } }
 }
 
 test "a cross with long arms is matched at its middle" {
   drawn = Ink.of([stroke(2, 5, 8, 5), stroke(5, 2, 5, 8)])
-  expect place([stroke(-1, 0, 1, 0), stroke(0, -1, 0, 1)], anywhere(), drawn)
+  expect place([stroke(-1, 0, 1, 0), stroke(0, -1, 0, 1)], anywhere(), drawn).placement
     == Placement { shift: Shift { right: 5, up: 5 } }
 }
 
@@ -36,7 +37,7 @@ test "one forgotten stroke is never made to look worse" (
   answer = strokes_of(scribbles + [forgotten])
   intended = Placement { turn, shift: Shift { right, up } }
   drawn = intended.ink(strokes_of(scribbles))
-  found = place(answer, anywhere(), drawn)
+  found = place(answer, anywhere(), drawn).placement
   expect missing_steps(found.ink(answer), drawn) <= missing_steps(intended.ink(answer), drawn)
 }
 
@@ -47,6 +48,13 @@ test "a tie still goes to the smaller turn when each drawing has 100 lines" {
     + List.filled_by(98, i => stroke(100 + 3 * i, 0, 101 + 3 * i, 1))
   drawing = [stroke(0, 0, 1, 0), stroke(1, 0, 1, 5), stroke(1, 4, -2, 4)]
     + List.filled_by(97, i => stroke(100, 9 * i, 101, 9 * i))
-  expect place(answer, Leeway { may_shift: true, turns: [:quarter] }, Ink.of(drawing))
+  expect place(answer, Leeway { may_shift: true, turns: [:quarter] }, Ink.of(drawing)).placement
     == Placement { shift: Shift { right: -3, up: 4 } }
+}
+
+test "the search is cut short only past a million pairs of lines" {
+  (lines, is_cut_short) = each((1000, false), (1001, true))
+  answer = List.filled_by(1000, i => stroke(2 * i, 0, 2 * i + 1, 0))
+  drawn = Ink.of(List.filled_by(lines, i => stroke(2 * i, 0, 2 * i, 1)))
+  expect place(answer, Leeway { may_shift: true }, drawn).is_search_cut_short == is_cut_short
 }

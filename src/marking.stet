@@ -8,7 +8,12 @@ import ./placement { Leeway, Placement }
 pub type Mark = passed(Placement) | failed(Difference)
 
 // How a drawing differs from the placed answer. The pieces lie where the child drew.
-pub data Difference { placement: Placement, missing: List<Run>, extra: List<Run> }
+pub data Difference {
+  placement: Placement,
+  missing: List<Run>,
+  extra: List<Run>,
+  is_search_cut_short: Bool,  // so a closer place may exist
+}
 
 pub fn mark(answer: [Stroke], leeway: Leeway, drawing: [Stroke], page: Page = Page {}) -> Mark {
   spec asked = page.crop(answer)
@@ -69,12 +74,13 @@ fn mark_ink(answer: [Stroke], leeway: Leeway, drawn: Ink, page: Page) -> Mark {
   asked = page.crop(answer)
   if placement.exact(asked, leeway, drawn) is some(found) { return :passed(found) }
 
-  place = closest.place(asked, leeway, drawn, page)
-  wanted = place.ink(asked)
+  found = closest.place(asked, leeway, drawn, page)
+  wanted = found.placement.ink(asked)
   :failed(Difference {
-    placement: place,
+    placement: found.placement,
     missing: wanted.without(drawn),
     extra: drawn.without(wanted),
+    is_search_cut_short: found.is_search_cut_short,
   })
 }
 

@@ -109,14 +109,23 @@ fn length_along(axis: Axis, page: Ink) -> Int {
   page.runs.sum(run => if run.axis == axis { run.steps() } else { 0 })
 }
 
-// Returns none unless it finds a shift that overlaps more than `to_beat` steps. The work grows with
-// the number of pairs of runs, and with the crossings that are tried.
-pub fn best_shift(wanted: Ink, drawn: Ink, room: Room, to_beat: Int) -> Shift? {
+// The search is cut short if it leaves out a crossing that might have been better.
+pub data Found { shift: Shift? = none, is_cut_short: Bool = false }
+
+// Finds no shift unless one overlaps more than `to_beat` steps. The work grows with the number of
+// pairs of runs, and with the crossings that are tried.
+pub fn best_shift(
+  wanted: Ink,
+  drawn: Ink,
+  room: Room,
+  to_beat: Int,
+  crossings_to_try: Int = most_crossings,
+) -> Found {
   at_most = Axis.all.sum(axis => min(length_along(axis, wanted), length_along(axis, drawn)))
-  if at_most <= to_beat { return none }
+  if at_most <= to_beat { return Found {} }
 
   bundles = Axis.all.map(axis => Bundle.of(axis, wanted, drawn, room))
-  var best = Best { room, shift: none, overlap: to_beat }, crossings = 0
+  var best = Best { room, shift: none, overlap: to_beat }, crossings = 0, is_cut_short = false
   for first, Bundle { axis, tracks, .. } in bundles {
     for offset, track in tracks {
       best.consider(bundles, axis.point(offset, track.peak.at))
@@ -126,7 +135,12 @@ pub fn best_shift(wanted: Ink, drawn: Ink, room: Room, to_beat: Int) -> Shift? {
         from_later = bundles[second + 1..].sum(later => later.highest)
         for other_offset, other in bundles[second].tracks {
           needed = best.overlap - other.peak.overlap - from_later
-          if track.peak.overlap <= needed or crossings == most_crossings { break }
+          if track.peak.overlap <= needed { break }
+          if crossings == crossings_to_try {
+            is_cut_short = true
+            break
+          }
+
           crossings += 1
           at = crossing(axis, offset, bundles[second].axis, other_offset)
           if track.overlap_at(at) > needed { best.consider(bundles, axis.point(offset, at)) }
@@ -135,5 +149,5 @@ pub fn best_shift(wanted: Ink, drawn: Ink, room: Room, to_beat: Int) -> Shift? {
     }
   }
 
-  best.shift
+  Found { shift: best.shift, is_cut_short }
 }

@@ -16,10 +16,10 @@ fn anywhere() -> Room {
 fn expect_best_is_found(a: [Stroke], b: [Stroke]) {
   (wanted, drawn) = (Ink.of(a), Ink.of(b))
   most = most_shared(steps_of(a), steps_of(b))
-  expect best_shift(wanted, drawn, anywhere(), most) is none
+  expect best_shift(wanted, drawn, anywhere(), most) == Found {}
   if most == 0 { return }
   for to_beat in [0, most - 1] {
-    expect best_shift(wanted, drawn, anywhere(), to_beat) is some(shift)
+    expect best_shift(wanted, drawn, anywhere(), to_beat).shift is some(shift)
       and shared_steps(wanted, shift, drawn) == most
   }
 }
@@ -47,7 +47,7 @@ test "a drawing as wide as the grid is searched like a small one" (
 
   // A finer grid has more shifts, so it may do better.
   most = sketches.scale * most_shared(steps_of(strokes_of(a)), steps_of(strokes_of(b)))
-  moved = wanted.shifted(best_shift(wanted, drawn, anywhere(), 0) else Shift {})
+  moved = wanted.shifted(best_shift(wanted, drawn, anywhere(), 0).shift else Shift {})
   expect moved.runs.sum(run => run.steps()) - moved.without(drawn).sum(run => run.steps()) >= most
 }
 
@@ -66,9 +66,27 @@ test "in a tight room, the best shift inside it is found" (
     }
   }
 
-  expect best_shift(wanted, drawn, room, most) is none
+  expect best_shift(wanted, drawn, room, most) == Found {}
   if most == 0 { return }
-  expect best_shift(wanted, drawn, room, most - 1) is some(shift)
+  expect best_shift(wanted, drawn, room, most - 1).shift is some(shift)
     and room.nearest(shift) == shift
     and shared_steps(wanted, shift, drawn) == most
+}
+
+test "however few crossings are tried, the best shift is found or the search says it was cut short" (
+  a: List<Scribble>,
+  b: List<Scribble>,
+  crossings_to_try: Steps,
+) {
+  (wanted, drawn) = (Ink.of(strokes_of(a)), Ink.of(strokes_of(b)))
+  found = best_shift(wanted, drawn, anywhere(), 0, crossings_to_try)
+  most = most_shared(steps_of(strokes_of(a)), steps_of(strokes_of(b)))
+  expect found.is_cut_short or shared_steps(wanted, found.shift else Shift {}, drawn) == most
+}
+
+test "a search that needs just the crossings that it's allowed isn't cut short" {
+  wanted = Ink.of([stroke(0, 0, 1, 0), stroke(5, 5, 5, 6)])
+  drawn = Ink.of([stroke(0, 0, 1, 0), stroke(9, 9, 9, 10)])
+  expect not best_shift(wanted, drawn, anywhere(), 0, crossings_to_try: 1).is_cut_short
+  expect best_shift(wanted, drawn, anywhere(), 0, crossings_to_try: 0).is_cut_short
 }

@@ -97,6 +97,10 @@ pub fn notes(outcome: Outcome) -> Text {
         }
       }
 
+      if marked.mark is :failed(difference) and difference.is_search_cut_short {
+        parts.push("a closer place may exist")
+      }
+
       if marked.has_ink_off_page { parts.push("ignoring ink off the page") }
       parts.join(", ")
     }
