@@ -514,6 +514,30 @@ test "a gradebook that can't be saved is lost output" with scenarios {
   })
 }
 
+test "a report path that goes through a file is blamed on the report" with scenarios {
+  with_tool(() => {
+    expect run_command("exercises work --report exercises/page --gradebook marks")
+      == CommandResult {
+        exit_code: 3,
+        stderr: "fairmark: the report wasn't saved: \"exercises/page\": it isn't a folder\n",
+      }
+
+    expect read_file("marks") is none
+  })
+}
+
+test "a gradebook path that goes through a file doesn't stop the report" with scenarios {
+  with_tool(() => {
+    expect run_command("exercises work --report page --gradebook exercises/marks")
+      == CommandResult {
+        exit_code: 3,
+        stderr: "fairmark: the gradebook wasn't saved: \"exercises/marks\": it isn't a folder\n",
+      }
+
+    expect read_file("page") is some(page) and page.count("<article>") == 8
+  })
+}
+
 test "whatever fails, the gradebook is the old one or the new one" with scenarios {
   with_tool(() => {
     write_file("marks", "last term's gradebook")
