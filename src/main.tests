@@ -1,9 +1,12 @@
 // These tests run the real main, and the real Python module, on a simulated machine.
+import file_details
 import io
 import json
 import random
 import sim
-import server/scenarios { CommandResult, check_all_or_nothing, read_file, run_command, write_file }
+import server/scenarios {
+  CommandResult, check_all_or_nothing, read_file, read_file_bytes, run_command, write_file,
+}
 import ./grid { Stroke }
 import ./reading { between }
 import ./remarking { Submission }
@@ -535,6 +538,47 @@ test "a gradebook path that goes through a file doesn't stop the report" with sc
       }
 
     expect read_file("page") is some(page) and page.count("<article>") == 8
+  })
+}
+
+table Destination  | prefix: Str   | can_save: Bool {
+  new_file         | ""            | true
+  older_file       | "older-"      | true
+  missing_folder   | "nowhere/"    | false
+  via_missing      | "nowhere/../" | false
+  inside_file      | "exercises/"  | false
+  via_file         | "work/../"    | false
+  via_link_to_file | "link/"       | false
+  via_loop         | "loop/"       | false
+}
+
+fn any_file_has(names: [Str], text: Str) -> Bool {
+  names.any(name => read_file(name) is some(saved) and saved.contains(text))
+}
+
+test "wherever the outputs go, they're saved in order, and the first that fails is named"
+    with scenarios {
+  // A report whose own path is a loop is refused with 2, before anything is read.
+  for_page = each(Destination.all.filter(destination => destination is not :via_loop))
+  for_marks = each(Destination.all)
+  (page, marks) = ("{for_page.prefix}page", "{for_marks.prefix}marks")
+  with_tool(() => {
+    for name in ["older-page", "older-marks"] { write_file(name, "last term's") }
+    file_details.make_symlink("work", "link")
+    file_details.make_symlink("loop", "loop")
+    ran = run_command("exercises work --report {page} --gradebook {marks}")
+
+    saves_both = for_page.can_save and for_marks.can_save
+    expect ran.exit_code == if saves_both { 0 } else { 3 }
+    if not saves_both {
+      (output, path) = if for_page.can_save { ("gradebook", marks) } else { ("report", page) }
+      expect ran.stderr.starts_with("fairmark: the {output} wasn't saved: \"{path}\": ")
+    }
+
+    expect any_file_has(["page", "older-page"], "<article>") == for_page.can_save
+    expect any_file_has(["marks", "older-marks"], "Pupil,") == saves_both
+    expect read_file_bytes("exercises") == sample_exercises
+    expect read_file_bytes("work") == sample_submissions
   })
 }
 

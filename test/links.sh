@@ -43,6 +43,18 @@ stops_with 3 --gradebook term
 stops_with 3 --gradebook loop
 stops_with 3 --gradebook /dev/full
 
+# A gradebook that can't be saved doesn't stop the report, and takes nothing else's place.
+inputs=$(cksum exercises.json submissions.jsonl)
+for bad in loop soft/marks soft/ soft/../soft nowhere/../soft nowhere/../saved saved/../saved; do
+  code=0
+  "$PROGRAM" exercises.json submissions.jsonl --report saved --gradebook "$bad" 2> err || code=$?
+  test "$code" = 3
+  grep -q "the gradebook wasn't saved" err
+  grep -q '<article>' saved
+  test "$(cksum exercises.json submissions.jsonl)" = "$inputs"
+  rm saved
+done
+
 # A link to somewhere else is followed.
 "$PROGRAM" exercises.json submissions.jsonl --report week/new --gradebook further > /dev/null
 grep -q '^Ada,1,,,1' new
