@@ -91,4 +91,5 @@ None.
 - It replaces an older gradebook, and skipped lines don't stop it. If it names an input or the
   report by any path, or the report names the class list, the run exits with 2 and writes nothing.
 - The report is saved first, then the gradebook, and then the table is printed. The first of them
-  that fails stops the run with 3.
+  that fails stops the run with 3, and is the one that's named. But a report path that can't even be
+  looked up, such as a link that loops, is refused with 2 at the start.

@@ -78,19 +78,18 @@ fn refuse_to_overwrite_input(options: Options) {
   }
 }
 
-// Call this once the inputs have been read, so that a path that can't be looked up is an output's.
+// Fails with an `io.Error` if a path can't be looked up, so that there's no telling. Call this once
+// the inputs have been read, so that such a path is an output's.
 fn refuse_misplaced_gradebook(options: Options) {
   out = options.gradebook else return
   for input in options.inputs() {
-    is_input = io.is_same_file(out.path(), input) catch e { fail unsaved("gradebook", e) }
-    if is_input {
+    if io.is_same_file(out.path(), input) {
       fail Failure.bad_input("the gradebook would overwrite {out}, which is an input")
     }
   }
 
   page = options.report else return
-  is_report = is_same_output(out.path(), page.path()) catch e { fail unsaved("gradebook", e) }
-  if is_report {
+  if is_same_output(out.path(), page.path()) {
     fail Failure.bad_input("the gradebook would overwrite {out}, which is the report")
   }
 }
@@ -115,7 +114,11 @@ fn run(options: Options) -> u8 {
   for warning in exercises.warnings(by_name) { complain(warning) }
   class = read_class(options)
   results = remark_submissions(options, by_name)
-  refuse_misplaced_gradebook(options)
+
+  // It isn't safe to save the gradebook after a failed lookup, but the report still has its turn.
+  // If the bad path is the report's, saving that fails first.
+  var failed_lookup: io.Error? = none
+  refuse_misplaced_gradebook(options) catch io.Error(e) { failed_lookup = e }
 
   register = Register.of(results.rows, by_name.keys(), class else Set())
   for skipped in results.skipped { complain("skipped line {skipped.line}: {skipped.reason}") }
@@ -137,6 +140,7 @@ fn run(options: Options) -> u8 {
   }
 
   if options.gradebook is some(out) {
+    if failed_lookup is some(e) { fail unsaved("gradebook", e) }
     io.save_or_print(out.path(), add => add(gradebook.text(register))) catch e {
       fail unsaved("gradebook", e)
     }

@@ -582,6 +582,18 @@ test "wherever the outputs go, they're saved in order, and the first that fails 
   })
 }
 
+test "a lookup that fails never lets the gradebook overwrite an input or the report"
+    with scenarios {
+  name = each("work", "page")
+  call = each(0..40)
+  with_tool(() => {
+    scenarios.main_host().edit_disk(disk => { disk.failing_calls = [call] })
+    ran = run_command("exercises work --report page --gradebook {name}")
+    scenarios.main_host().edit_disk(disk => { disk.failing_calls = [] })
+    expect ran.exit_code is 2 | 3 and not any_file_has(["work", "page"], "Pupil,")
+  })
+}
+
 test "whatever fails, the gradebook is the old one or the new one" with scenarios {
   with_tool(() => {
     write_file("marks", "last term's gradebook")
