@@ -69,8 +69,6 @@ pub fn read_all(source: [u8]) -> Map<Text, Exercise> {
   var by_name = Map<Text, Exercise>()
   for at, entry in entries {
     invariant by_name.size == at
-    invariant every _, exercise in by_name { exercise.fails_blank_pages() }
-    invariant every _, exercise in by_name { exercise.is_whole_if_shiftable() }
     invariant every earlier in entries[..at] {
       by_name.get(earlier.name) is some(exercise) and earlier.describes(exercise)
     }

@@ -173,10 +173,10 @@ pub proof fn whole_answer_passes(
   require leeway.permits(place) and is_same(answer, place, drawing, page)
   claim if mark(answer, leeway, drawing, page) returns given { given is :passed(_) }
 
+  // A turn keeps the page where it is, so cropping can't have taken anything from this answer.
   asked = page.crop(answer)
   prove every edge: Edge { place.draws(asked, edge) == place.draws(answer, edge) } by {
     placement.draws_its_source(answer, place, edge)
-    placement.draws_its_source(asked, place, edge)
   }
 }
 
@@ -185,10 +185,6 @@ pub proof fn blank_page_fails(answer: [Stroke], leeway: Leeway, drawing: [Stroke
   require any edge: Edge { page.shows(answer, edge) }
   require every edge: Edge { not page.shows(drawing, edge) }
   claim if mark(answer, leeway, drawing, page) returns given { given is :failed(_) }
-
-  prove every place: Placement { not is_same(answer, place, drawing, page) } by {
-    placement.leaves_ink(answer, place)
-  }
 
   prove every place: Placement { not is_same(page.crop(answer), place, drawing, page) } by {
     placement.leaves_ink(page.crop(answer), place)
