@@ -57,13 +57,13 @@ off the page".
 
 If the answer itself runs off the page, you get a warning, and only its part on the page is asked
 for. The exercise is refused if none of the answer's ink is on the page. With `may_shift`, it's
-refused if any of that ink is off the page, since nobody can tell how much was meant. You're told
+refused if any of its ink is off the page, since nobody can tell how much was meant. You're told
 even if nobody attempted it.
 
 **Submissions** have a JSON object on each line, with `pupil`, `exercise` and `moves`. They may come
 through a pipe. A file is read whole before the marking starts, so lines that are added later, or
-another file that's renamed over it, are left for the next run. If it's rewritten in place during
-the marking, as `cp` does, the run says that it changed, writes nothing and exits with 2.
+another file that's renamed over it, are left for the next run. If what was read has been changed in
+place by the end of the marking, as by `cp`, the run says so, writes nothing and exits with 2.
 
 A rewrite that's only part done when the file is read can't always be noticed. If it emptied the
 file first, the rest looks like added lines, and only the part that was there is marked. The same
@@ -110,7 +110,7 @@ only tested, and so is saving the files.
 - Each exercise's name leads to its own answer, shifts, turns and page. That a sound list of
   exercises is accepted is only tested.
 - In every exercise that's accepted, a blank page fails if the answer has any ink, and an answer
-  that may shift has no ink off its page. The warning of any other that does is only tested.
+  that may shift has no ink off its page. The warning about other answers is only tested.
 - A line that's a submission to a known exercise gets one result, with that line's number. Both
   marks are for its own moves and its own exercise, and it's "not marked" only if the old tracer
   refuses it.
@@ -162,7 +162,8 @@ That the old tracer's strokes are straight and on the grid.
 - That a failing drawing is shown against the closest shift, with a tie going to the smallest left
   turn. That's compared with trying every shift on small drawings and pages, on long patterns and on
   one drawing of 1,000 lines. Past the limits in NOTES.md, not every shift is tried, so correct
-  lines may be shown as extra. That never affects who passes. That the Notes then say so, and never
-  do within the limits, is tried on each side of both limits, and on generated patterns and searches.
+  lines may be shown as extra. That never affects who passes.
+- That the Notes say when a closer place may exist, and never do within the limits. That's tried on
+  each side of both limits, and on generated patterns and searches.
 - That a run ends without an overflow or a crash. That's tried on drawings as wide as the grid, at
   the move limit, on very deep repeats and on 100,000 submissions.

@@ -59,5 +59,5 @@ assert code == 0 and credited() == pupils, err
 
 # This is more than a pipe holds at once.
 few = pupils[:1_000]
-subprocess.run([*command, "/dev/stdin"], input=work(few), check=True, capture_output=True, text=True)
+subprocess.run([*command, "/dev/stdin"], input=work(few).encode(), check=True, capture_output=True)
 assert credited() == few
