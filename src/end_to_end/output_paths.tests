@@ -1,0 +1,139 @@
+// Where the report and the gradebook may be saved, and what happens when they can't be.
+import file_details
+import server/scenarios {
+  CommandResult, check_all_or_nothing, read_file, read_file_bytes, run_command, write_file,
+}
+import ../main { sample_exercises, sample_submissions, with_tool }
+
+test "the report never overwrites an input" with scenarios {
+  input = each("exercises", "work", "class")
+  with_tool(() => {
+    write_file("class", "[]")
+    before = read_file(input)
+    expect run_command("exercises work --class class --report ./{input}") == CommandResult {
+      exit_code: 2,
+      stderr: "fairmark: the report would overwrite ./{input}, which is an input\n",
+    }
+
+    expect read_file(input) == before
+  })
+}
+
+test "nothing is written if the gradebook names an input or the report" with scenarios {
+  (name, role) = each(
+    ("exercises", "an input"),
+    ("work", "an input"),
+    ("class", "an input"),
+    ("page", "the report"),
+  )
+  with_tool(() => {
+    write_file("class", "[]")
+    before = read_file(name)
+    expect run_command("exercises work --class class --report page --gradebook ./{name}")
+      == CommandResult {
+        exit_code: 2,
+        stderr: "fairmark: the gradebook would overwrite ./{name}, which is {role}\n",
+      }
+
+    expect read_file(name) == before and read_file("page") is none
+  })
+}
+
+test "a gradebook that can't be saved is lost output" with scenarios {
+  path = each("nowhere/marks", "work/marks")
+  with_tool(() => {
+    ran = run_command("exercises work --gradebook {path}")
+    expect ran.exit_code == 3 and ran.stderr.starts_with("fairmark: the gradebook wasn't saved: ")
+  })
+}
+
+test "a report path that goes through a file is blamed on the report" with scenarios {
+  with_tool(() => {
+    expect run_command("exercises work --report exercises/page --gradebook marks")
+      == CommandResult {
+        exit_code: 3,
+        stderr: "fairmark: the report wasn't saved: \"exercises/page\": it isn't a folder\n",
+      }
+
+    expect read_file("marks") is none
+  })
+}
+
+test "a gradebook path that goes through a file doesn't stop the report" with scenarios {
+  with_tool(() => {
+    expect run_command("exercises work --report page --gradebook exercises/marks")
+      == CommandResult {
+        exit_code: 3,
+        stderr: "fairmark: the gradebook wasn't saved: \"exercises/marks\": it isn't a folder\n",
+      }
+
+    expect read_file("page") is some(page) and page.count("<article>") == 8
+  })
+}
+
+table Destination  | prefix: Str   | can_save: Bool {
+  new_file         | ""            | true
+  older_file       | "older-"      | true
+  missing_folder   | "nowhere/"    | false
+  via_missing      | "nowhere/../" | false
+  inside_file      | "exercises/"  | false
+  via_file         | "work/../"    | false
+  via_link_to_file | "link/"       | false
+  via_loop         | "loop/"       | false
+}
+
+fn any_file_has(names: [Str], text: Str) -> Bool {
+  names.any(name => read_file(name) is some(saved) and saved.contains(text))
+}
+
+test "wherever the outputs go, they're saved in order, and the first that fails is named"
+    with scenarios {
+  // A report whose own path is a loop is refused with 2, before anything is read.
+  for_page = each(Destination.all.filter(destination => destination is not :via_loop))
+  for_marks = each(Destination.all)
+  (page, marks) = ("{for_page.prefix}page", "{for_marks.prefix}marks")
+  with_tool(() => {
+    for name in ["older-page", "older-marks"] { write_file(name, "last term's") }
+    file_details.make_symlink("work", "link")
+    file_details.make_symlink("loop", "loop")
+    ran = run_command("exercises work --report {page} --gradebook {marks}")
+
+    saves_both = for_page.can_save and for_marks.can_save
+    expect ran.exit_code == if saves_both { 0 } else { 3 }
+    if not saves_both {
+      (output, path) = if for_page.can_save { ("gradebook", marks) } else { ("report", page) }
+      expect ran.stderr.starts_with("fairmark: the {output} wasn't saved: \"{path}\": ")
+    }
+
+    expect any_file_has(["page", "older-page"], "<article>") == for_page.can_save
+    expect any_file_has(["marks", "older-marks"], "Pupil,") == saves_both
+    expect read_file_bytes("exercises") == sample_exercises
+    expect read_file_bytes("work") == sample_submissions
+  })
+}
+
+test "a lookup that fails never lets the gradebook overwrite an input or the report"
+    with scenarios {
+  name = each("work", "page")
+  call = each(0..40)
+  with_tool(() => {
+    scenarios.main_host().edit_disk(disk => { disk.failing_calls = [call] })
+    ran = run_command("exercises work --report page --gradebook {name}")
+    scenarios.main_host().edit_disk(disk => { disk.failing_calls = [] })
+    expect ran.exit_code is 2 | 3 and not any_file_has(["work", "page"], "Pupil,")
+  })
+}
+
+test "whatever fails, the report is the old one or the new one" with scenarios {
+  with_tool(() => {
+    write_file("page", "last term's report")
+    check_all_or_nothing("exercises work --report page")
+  })
+}
+
+test "whatever fails, the gradebook is the old one or the new one" with scenarios {
+  with_tool(() => {
+    write_file("marks", "last term's gradebook")
+    check_all_or_nothing("exercises work --gradebook marks")
+  })
+}
