@@ -105,6 +105,29 @@ test "by pupil, Tries is aligned right, and a very long name pads no other row" 
   })
 }
 
+test "by pupil, a name of 60 characters is lined up, and one of 61 isn't" with scenarios {
+  (sixty, longer) = ("a".repeat(60), "b".repeat(61))
+  with_tool(() => {
+    write_work([
+      ("Ada", "square", "repeat 4 [forward 4 left 90]"),
+      (sixty, "square", "forward 4"),
+      (longer, "square", "forward 4"),
+      (longer, "square", ""),
+    ])
+    expect run_command("exercises work --by-pupil") == CommandResult {
+      stdout: """
+        Line  {"Pupil".pad_end(60)}  Exercise  Tries  Old   New   Notes
+           1  {"Ada".pad_end(60)}  square        1  pass  pass
+           2  {sixty}  square        1  fail  fail  3 missing pieces
+           3  {longer}  square  2  fail  fail  3 missing pieces
+
+        Keeps credit: 1. Gains credit: 0. No credit yet: 2. Loses credit: 0. Not marked: 0.
+
+        """,
+    }
+  })
+}
+
 test "by pupil, a skipped line belongs to no entry" with scenarios {
   with_tool(() => {
     write_file("exercises", square_and_line)
@@ -246,5 +269,19 @@ test "the gradebook follows the class list, and the table of attempts doesn't" w
     }
 
     expect saved_gradebook() == "\u{feff}Pupil,line,Total\r\nAda,0,0\r\nBen,1,1\r\nada,1,1\r\n"
+  })
+}
+
+test "with no work yet, the table and the report are empty, and the gradebook has the class"
+    with scenarios {
+  with_tool(() => {
+    write_file("exercises", `[{"name": "square", "answer": "repeat 4 [forward 4 left 90]"}]`)
+    write_file("class", `["Ada", "Ben"]`)
+    write_work([])
+    totals = "Keeps credit: 0. Gains credit: 0. No credit yet: 0. Loses credit: 0. Not marked: 0."
+    expect run_command("exercises work --by-pupil --class class --report page --gradebook marks")
+      == CommandResult { stdout: "Line  Pupil  Exercise  Tries  Old  New  Notes\n\n{totals}\n" }
+    expect saved_report().ends_with("<p>{totals}</p>\n</html>\n")
+    expect saved_gradebook() == "\u{feff}Pupil,square,Total\r\nAda,,0\r\nBen,,0\r\n"
   })
 }

@@ -3,7 +3,7 @@ import file_details
 import server/scenarios {
   CommandResult, check_all_or_nothing, read_file, read_file_bytes, run_command, write_file,
 }
-import ../main { sample_exercises, sample_submissions, with_tool }
+import ../main { sample_exercises, sample_submissions, with_tool, write_work }
 
 test "the report never overwrites an input" with scenarios {
   input = each("exercises", "work", "class")
@@ -36,6 +36,53 @@ test "nothing is written if the gradebook names an input or the report" with sce
       }
 
     expect read_file(name) == before and read_file("page") is none
+  })
+}
+
+test "the report's path is checked before the exercises are read, and the gradebook's after"
+    with scenarios {
+  (option, message) = each(
+    ("--report", "the report would overwrite ./work, which is an input"),
+    ("--gradebook", `exercises: the answer to "square" can't be drawn: "hop" isn't a command`),
+  )
+  with_tool(() => {
+    write_file("exercises", `[{"name": "square", "answer": "hop"}]`)
+    expect run_command("exercises work {option} ./work")
+      == CommandResult { exit_code: 2, stderr: "fairmark: {message}\n" }
+    expect read_file_bytes("work") == sample_submissions
+  })
+}
+
+test "a gradebook is refused before the warnings about the work, but fails to save after them"
+    with scenarios {
+  with_tool(() => {
+    write_file("exercises", `[{"name": "line", "answer": "forward 11", "page": 10}]`)
+    write_file("class", "[]")
+    write_work([("Ada", "line", ""), ("Ben", "star", "")])
+    command = "exercises work --class class --gradebook"
+    runs_off = `the answer to "line" runs off the page, so only its part on the page is asked for`
+    expect run_command("{command} work").stderr == """
+      fairmark: {runs_off}
+      fairmark: the gradebook would overwrite work, which is an input
+
+      """
+
+    expect run_command("{command} work/marks").stderr == """
+      fairmark: {runs_off}
+      fairmark: skipped line 2: no exercise is named "star"
+      fairmark: "Ada" isn't on the class list
+      fairmark: the gradebook wasn't saved: "work/marks": it isn't a folder
+
+      """
+  })
+}
+
+test "a report path that loops is refused at the start" with scenarios {
+  with_tool(() => {
+    file_details.make_symlink("loop", "loop")
+    ran = run_command("exercises work --report loop --gradebook marks")
+    expect ran.exit_code == 2 and ran.stdout == "" and ran.stderr.starts_with(`fairmark: "loop": `)
+    expect read_file("marks") is none
   })
 }
 

@@ -1,6 +1,6 @@
 // The table of attempts, and the report's cards for them. No line of the saved work goes missing.
 import server/scenarios { CommandResult, run_command, write_file }
-import ../main { sample_submissions, saved_report, with_tool }
+import ../main { sample_submissions, saved_report, with_tool, write_work }
 import ../reading { between }
 
 const sample_output = `
@@ -20,6 +20,70 @@ const sample_output = `
 test "the sample is marked again" with scenarios {
   with_tool(() => {
     expect run_command("exercises work") == CommandResult { stdout: "{sample_output}\n" }
+  })
+}
+
+test "moves may be in capitals or negative, and the Notes say why a program isn't marked"
+    with scenarios {
+  with_tool(() => {
+    write_work([
+      ("Ada", "square", "REPEAT 4 [BACK -4 RIGHT -90]"),
+      ("Ben", "square", "repeat 33333 [forward 4 left 90]"),
+      ("Cy", "square", "repeat 33334 [forward 4 left 90]"),
+      ("Dev", "square", "left 60"),
+      ("Ema", "square", "forward 1 ]"),
+      ("Finn", "square", "repeat 4 [forward 4 forward 0 left 90]"),
+      ("Gus", "square", "forward 12345678901"),
+    ])
+    expect run_command("exercises work") == CommandResult {
+      stdout: """
+        Line  Pupil  Exercise  Old   New   Notes
+           1  Ada    square    pass  pass
+           2  Ben    square    fail  pass
+           3  Cy     square    -     -     the program makes more than 100,000 moves
+           4  Dev    square    -     -     left 60 isn't a multiple of 45 degrees
+           5  Ema    square    -     -     a ] has no repeat
+           6  Finn   square    fail  pass
+           7  Gus    square    -     -     the number after forward is too long
+
+        Still passes: 1. Now passes: 2. Still fails: 0. Now fails: 0. Not marked: 4.
+
+        """,
+    }
+  })
+}
+
+test "of places that fit equally well, the Notes give the smallest turn, with the starts lined up"
+    with scenarios {
+  with_tool(() => {
+    write_file(
+      "exercises",
+      `
+        [{"name": "dash", "answer": "forward 2", "may_shift": true, "turns": [270, 180, 90]},
+         {"name": "hook", "answer": "forward 2 left 90 forward 1", "may_shift": true,
+          "turns": [90, 180, 270]}]
+        `,
+    )
+    write_work([
+      ("Ada", "dash", "penup forward 5 pendown forward 6"),
+      ("Ben", "dash", "right 90 forward 2"),
+      ("Cy", "dash", "back 2"),
+      ("Dev", "dash", "penup forward 5 pendown forward 1"),
+      ("Ema", "hook", "forward 2 right 90 forward 1"),
+    ])
+    expect run_command("exercises work") == CommandResult {
+      stdout: """
+        Line  Pupil  Exercise  Old   New   Notes
+           1  Ada    dash      fail  fail  1 extra piece, allowing a shift of (5, 0)
+           2  Ben    dash      fail  pass  allowing a 90° left turn and a shift of (0, -2)
+           3  Cy     dash      fail  pass  allowing a shift of (-2, 0)
+           4  Dev    dash      fail  fail  1 missing piece, allowing a shift of (5, 0)
+           5  Ema    hook      fail  fail  1 missing piece, 1 extra piece
+
+        Still passes: 0. Now passes: 2. Still fails: 3. Now fails: 0. Not marked: 0.
+
+        """,
+    }
   })
 }
 
@@ -48,6 +112,32 @@ test "skipped lines are named, and the rest are marked" with scenarios {
         fairmark: skipped line 3: no exercise is named "star"
 
         """,
+    }
+  })
+}
+
+test "in a file from Windows, an unknown field is ignored and a missing one isn't" with scenarios {
+  lines: List<Str> = [
+    `{"pupil": "Ada", "exercise": "square", "moves": "repeat 4 [forward 4 left 90]", "term": 3}`,
+    "",
+    " \t",
+    `{"pupil": "Ben", "exercise": "square"}`,
+    `{"pupil": "Cy", "exercise": "square", "moves": "forward 4"}`,
+  ]
+
+  with_tool(() => {
+    write_file("work", "\u{feff}" + lines.join("\r\n"))
+    expect run_command("exercises work") == CommandResult {
+      exit_code: 1,
+      stdout: """
+        Line  Pupil  Exercise  Old   New   Notes
+           1  Ada    square    pass  pass
+           5  Cy     square    fail  fail  3 missing pieces
+
+        Still passes: 1. Now passes: 0. Still fails: 1. Now fails: 0. Not marked: 0. Lines skipped: 1.
+
+        """,
+      stderr: "fairmark: skipped line 4: \"moves\": is needed\n",
     }
   })
 }
