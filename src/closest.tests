@@ -1,8 +1,4 @@
-import ./sketches { Scribble, Small, stroke, strokes_of }
-
-fn anywhere() -> Leeway {
-  Leeway { may_shift: true, turns: [:quarter, :half, :three_quarters] }
-}
+import ./sketches { Scribble, Small, anywhere, stroke, strokes_of }
 
 fn flag() -> List<Stroke> { [stroke(0, 0, 0, 5), stroke(0, 5, 2, 3), stroke(2, 3, 0, 3)] }
 

@@ -1,21 +1,11 @@
-import json
 import ./exercises
 import ./old_checker { OldChecker }
-import ./remarking { Results, Submission }
-
-fn remarked(answer: Str, attempts: [Text]) -> Results {
-  by_name = exercises.read_all("[\{\"name\": \"task\", \"answer\": \"{answer}\"}]")
-  var results = Results.new()
-  for at, moves in attempts {
-    results.add(by_name, at + 1, json.encode(Submission { pupil: "Ann", exercise: "task", moves }))
-  }
-
-  results
-}
+import ./remarking { results_of }
 
 // Returns the line that counts, and how the entry's marks compare.
 fn verdict(attempts: [Text], answer: Str = "forward 10") -> (Int, Change) {
-  results = remarked(answer, attempts)
+  by_name = exercises.read_all("[\{\"name\": \"task\", \"answer\": \"{answer}\"}]")
+  results = results_of(by_name, attempts.map(moves => ("Ann"[..], "task"[..], moves[..])))
   by_names = gather(results.rows)
   entry = by_names[("Ann", "task")]
   expect entry.attempts.size == attempts.size

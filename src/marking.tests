@@ -3,7 +3,7 @@ import ./placement { Turn }
 import ./remarking { Marked }
 import ./sketches {
   Scribble, Small, SmallReach, Step, most_shared, on_page, step, steps_along, steps_of, stroke,
-  strokes_of,
+  strokes_along, strokes_of,
 }
 import ./summary
 
@@ -76,8 +76,8 @@ data Attempt { turn: Turn, shift: (Small, Small)?, forgotten: sketches.Steps, sl
 
 fn Attempt.at(self, answer: [Stroke]) -> List<Stroke> {
   (right, up) = @shift else (0, 0)
-  steps = placed(steps_of(answer), Placement { turn: @turn, shift: Shift { right, up } }).keys()
-  var drawing = steps[min(@forgotten, steps.size)..].map(s => stroke(s.x1, s.y1, s.x2, s.y2))
+  steps = placed(steps_of(answer), Placement { turn: @turn, shift: Shift { right, up } })
+  var drawing = copy strokes_along(steps)[min(@forgotten, steps.size)..]
   if @slip is some(slip) { drawing.append(strokes_of([slip])) }
   drawing
 }
@@ -261,7 +261,7 @@ fn expect_modeled_on_page(answer: [Stroke], leeway: Leeway, drawing: [Stroke], r
     }
   }
 
-  lookalike = drawn.map(s => stroke(s.x1, s.y1, s.x2, s.y2))
+  lookalike = strokes_along(drawn)
   expect mark(answer, leeway, lookalike, Page { reach }) == result
 }
 

@@ -7,7 +7,7 @@ fn shared_steps(wanted: Ink, shift: Shift, drawn: Ink) -> Int {
   steps_along(wanted.shifted(shift).runs).intersection(steps_along(drawn.runs)).size
 }
 
-fn anywhere() -> Room {
+fn ample_room() -> Room {
   far = 2 * grid.max_coordinate
   Room { least: Shift { right: -far, up: -far }, most: Shift { right: far, up: far } }
 }
@@ -16,10 +16,10 @@ fn anywhere() -> Room {
 fn expect_best_is_found(a: [Stroke], b: [Stroke]) {
   (wanted, drawn) = (Ink.of(a), Ink.of(b))
   most = most_shared(steps_of(a), steps_of(b))
-  expect best_shift(wanted, drawn, anywhere(), most) == Found {}
+  expect best_shift(wanted, drawn, ample_room(), most) == Found {}
   if most == 0 { return }
   for to_beat in [0, most - 1] {
-    expect best_shift(wanted, drawn, anywhere(), to_beat).shift is some(shift)
+    expect best_shift(wanted, drawn, ample_room(), to_beat).shift is some(shift)
       and shared_steps(wanted, shift, drawn) == most
   }
 }
@@ -47,7 +47,7 @@ test "a drawing as wide as the grid is searched like a small one" (
 
   // A finer grid has more shifts, so it may do better.
   most = sketches.scale * most_shared(steps_of(strokes_of(a)), steps_of(strokes_of(b)))
-  moved = wanted.shifted(best_shift(wanted, drawn, anywhere(), 0).shift else Shift {})
+  moved = wanted.shifted(best_shift(wanted, drawn, ample_room(), 0).shift else Shift {})
   expect moved.runs.sum(run => run.steps()) - moved.without(drawn).sum(run => run.steps()) >= most
 }
 
@@ -79,7 +79,7 @@ test "however few crossings are tried, the best shift is found or the search say
   crossings_to_try: Steps,
 ) {
   (wanted, drawn) = (Ink.of(strokes_of(a)), Ink.of(strokes_of(b)))
-  found = best_shift(wanted, drawn, anywhere(), 0, crossings_to_try)
+  found = best_shift(wanted, drawn, ample_room(), 0, crossings_to_try)
   most = most_shared(steps_of(strokes_of(a)), steps_of(strokes_of(b)))
   expect found.is_cut_short or shared_steps(wanted, found.shift else Shift {}, drawn) == most
 }
@@ -87,6 +87,6 @@ test "however few crossings are tried, the best shift is found or the search say
 test "a search that needs just the crossings that it's allowed isn't cut short" {
   wanted = Ink.of([stroke(0, 0, 1, 0), stroke(5, 5, 5, 6)])
   drawn = Ink.of([stroke(0, 0, 1, 0), stroke(9, 9, 9, 10)])
-  expect not best_shift(wanted, drawn, anywhere(), 0, crossings_to_try: 1).is_cut_short
-  expect best_shift(wanted, drawn, anywhere(), 0, crossings_to_try: 0).is_cut_short
+  expect not best_shift(wanted, drawn, ample_room(), 0, crossings_to_try: 1).is_cut_short
+  expect best_shift(wanted, drawn, ample_room(), 0, crossings_to_try: 0).is_cut_short
 }

@@ -1,11 +1,7 @@
-import ./sketches { stroke }
+import ./sketches { anywhere, stroke }
 
 // An L, which no turn or mirror leaves the same.
 fn letter() -> List<Stroke> { [stroke(0, 2, 0, 0), stroke(0, 0, 1, 0)] }
-
-fn anywhere() -> Leeway {
-  Leeway { may_shift: true, turns: [:quarter, :half, :three_quarters] }
-}
 
 test "turns go to the left" {
   expect Turn.quarter.ink(letter()) == Ink.of([stroke(-2, 0, 0, 0), stroke(0, 0, 0, 1)])

@@ -3,6 +3,16 @@ import ./placement { Leeway }
 import ./sketches
 import ./summary
 
+// Marks each pupil, exercise and moves, as if they'd been saved on lines 1, 2, 3 and so on.
+pub fn results_of(by_name: Map<Text, Exercise>, work: [(Str, Str, Str)]) -> Results {
+  var results = Results.new()
+  for at, (pupil, task, moves) in work {
+    results.add(by_name, at + 1, json.encode(Submission { pupil, exercise: task, moves }))
+  }
+
+  results
+}
+
 fn exercise(answer_moves: Str, leeway: Leeway = Leeway {}) -> Exercise {
   Exercise { answer_moves, answer: OldChecker.trace_moves(answer_moves), leeway }
 }

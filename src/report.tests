@@ -1,5 +1,4 @@
 // These read the page back as a teacher would, from the text of the list and the picture's pixels.
-import json
 import ./exercises { Exercise }
 import ./grid { Stroke }
 import ./old_checker { OldChecker }
@@ -7,9 +6,9 @@ import ./pages { Page, Reach }
 import ./placement { Leeway }
 import ./reading { between }
 import ./register { Register }
-import ./remarking { Submission }
+import ./remarking { results_of }
 import ./sketches {
-  Scribble, SmallReach, enlarged, moves_for, on_page, steps_of, stroke, strokes_of,
+  Scribble, SmallReach, enlarged, moves_for, on_page, steps_of, stroke, strokes_along, strokes_of,
 }
 
 fn page_for(
@@ -26,9 +25,7 @@ fn page_for(
     page: Page { reach },
   }
 
-  work = Submission { pupil: "Ann", exercise: "task", moves: moves_for(drawing) }
-  var results = Results.new()
-  results.add(Map.of_pairs([("task", task)]), 1, json.encode(work))
+  results = results_of(Map.of_pairs([("task", task)]), [("Ann", "task", moves_for(drawing))])
   page(results).into_text()
 }
 
@@ -97,7 +94,7 @@ test "a child who mends just what the page shows then passes" (
   // Nothing is asked for that's there already, or blamed that wasn't drawn.
   expect not drawn.has_any(steps_of(missing)) and drawn.has_all(steps_of(extra))
 
-  mended = drawn.difference(steps_of(extra)).map(s => stroke(s.x1, s.y1, s.x2, s.y2)) + missing
+  mended = strokes_along(drawn.difference(steps_of(extra))) + missing
   expect has_passed(page_for(answer, leeway, mended))
 }
 
@@ -117,10 +114,10 @@ test "a card shows no ink that's off the page, and mending what it shows passes"
   expect html.contains("ignoring ink off the page</p>") == (seen != drawn)
 
   // The ink off the page doesn't even change the picture's scale.
-  lookalike = seen.map(s => stroke(s.x1, s.y1, s.x2, s.y2))
+  lookalike = strokes_along(seen)
   expect picture_of(page_for(answer, leeway, lookalike, reach)) == picture_of(html)
 
-  mended = drawn.difference(steps_of(extra)).map(s => stroke(s.x1, s.y1, s.x2, s.y2)) + missing
+  mended = strokes_along(drawn.difference(steps_of(extra))) + missing
   expect has_passed(page_for(answer, leeway, mended, reach))
 }
 
@@ -169,22 +166,17 @@ test "the dot at the pen's start doesn't hide a square's last step" {
 
 test "an entry's card has the attempt that counts, its pieces and the other attempts' lines" {
   by_name = exercises.read_all(`[{"name": "line", "answer": "forward 10"}]`)
-  var results = Results.new()
   OldChecker.accepts.answer_next(true)  // Only a fault in the old checker can lose Ann her credit.
-  attempts = [
-    ("Ann", "forward 1"),
-    ("Bo", "forward 10"),
-    ("Cy", "forward 5 forward 5"),
-    ("Di", "hop"),
-    ("Ed", "forward 2"),
-    ("Ed", "penup forward 1 pendown forward 8 left 90 forward 3"),
-    ("Bo", "forward 9"),
-    ("Ed", "hop"),
-  ]
-
-  for at, (pupil, moves) in attempts {
-    results.add(by_name, at + 1, json.encode(Submission { pupil, exercise: "line", moves }))
-  }
+  results = results_of(by_name, [
+    ("Ann", "line", "forward 1"),
+    ("Bo", "line", "forward 10"),
+    ("Cy", "line", "forward 5 forward 5"),
+    ("Di", "line", "hop"),
+    ("Ed", "line", "forward 2"),
+    ("Ed", "line", "penup forward 1 pendown forward 8 left 90 forward 3"),
+    ("Bo", "line", "forward 9"),
+    ("Ed", "line", "hop"),
+  ])
 
   html = entries_page(Register.of(results.rows, ["line"]).in_order(), []).into_text()
   expect between(html, "<h2>", "</h2>")

@@ -1,6 +1,7 @@
 // Small generated drawings, and a slow and obvious model of what they leave on the page.
 import ./grid { Point, Stroke }
 import ./ink { Run }
+import ./placement { Leeway }
 
 // The grid is tiny, so that strokes often overlap, meet and cross.
 pub type Small = Int where -3 <= it <= 3
@@ -21,6 +22,10 @@ pub const scale = grid.max_coordinate / 7
 
 pub fn enlarged(strokes: [Stroke]) -> List<Stroke> {
   strokes.map(s => stroke(s.from.x * scale, s.from.y * scale, s.to.x * scale, s.to.y * scale))
+}
+
+pub fn anywhere() -> Leeway {
+  Leeway { may_shift: true, turns: [:quarter, :half, :three_quarters] }
 }
 
 // A step between neighboring points, with the lesser point first.
@@ -51,6 +56,10 @@ pub fn steps_along(runs: [Run]) -> Set<Step> {
     ((x1, y1), (x2, y2)) = run.ends()
     walk(x1, y1, x2, y2)
   }))
+}
+
+pub fn strokes_along(steps: Set<Step>) -> List<Stroke> {
+  steps.map(s => stroke(s.x1, s.y1, s.x2, s.y2))
 }
 
 // Most of these pages cut some scribbles, and the largest holds them all.

@@ -1,7 +1,6 @@
-import json
 import ./exercises { Exercise }
 import ./placement { Leeway }
-import ./remarking { Submission }
+import ./remarking { results_of }
 
 // Any text, including wide, invisible and control characters, as if a key had been held down.
 data Name { part: Text, times: Times }
@@ -13,11 +12,9 @@ test "a row has its own names in full, and is never long because of another's" (
   names: List<(Name, Name)>,
 ) {
   blank = Exercise { answer_moves: "", answer: [], leeway: Leeway {} }
-  var results = Results.new()
-  for at, (pupil, task) in names {
-    work = Submission { pupil: pupil.text(), exercise: task.text(), moves: "" }
-    results.add(Map.of_pairs([(task.text(), blank)]), at + 1, json.encode(work))
-  }
+  spelled = names.map(((pupil, task)) => (pupil.text(), task.text()))
+  by_name = Map.of(spelled, ((_, task)) => (task, blank))
+  results = results_of(by_name, spelled.map(((pupil, task)) => (pupil[..], task[..], ""[..])))
 
   printed = text(results)
   lines = printed.lines()
