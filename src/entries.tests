@@ -6,7 +6,7 @@ import ./remarking { results_of }
 fn verdict(attempts: [Text], answer: Str = "forward 10") -> (Int, Change) {
   by_name = exercises.read_all("[\{\"name\": \"task\", \"answer\": \"{answer}\"}]")
   results = results_of(by_name, attempts.map(moves => ("Ann"[..], "task"[..], moves[..])))
-  by_names = gather(results.rows)
+  by_names = gather(results.attempts)
   entry = by_names[("Ann", "task")]
   expect entry.attempts.size == attempts.size
   (entry.counted().line, entry.change())

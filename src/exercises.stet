@@ -8,7 +8,8 @@ import ./placement { Leeway, Turn }
 
 type Degrees = Int where it is 0 | 90 | 180 | 270, "must be 0, 90, 180 or 270"
 
-data Entry is Json {
+// An exercise as the teacher wrote it.
+data Listing is Json {
   name: Text,
   answer: Text,
   may_shift: Bool = false,
@@ -48,10 +49,10 @@ fn runs_off(name: Str) -> Text { "the answer to \"{name}\" runs off the page" }
 // Returns the exercises by name. An unknown field is refused, since a misspelled `may_shift` would
 // quietly fail children who deserve to pass.
 pub fn read_all(source: [u8]) -> Map<Text, Exercise> {
-  // Each name leads to its own entry's answer, permissions and page, and there are no other names.
-  claim if succeeds and json.decode_strict<List<Entry>>(source) returns listed {
-    result.size == listed.size and every entry in listed {
-      result.get(entry.name) is some(exercise) and entry.describes(exercise)
+  // Each name leads to its own listing's answer, permissions and page, and there are no others.
+  claim if succeeds and json.decode_strict<List<Listing>>(source) returns listed {
+    result.size == listed.size and every listing in listed {
+      result.get(listing.name) is some(exercise) and listing.describes(exercise)
     }
   }
 
@@ -65,38 +66,38 @@ pub fn read_all(source: [u8]) -> Map<Text, Exercise> {
     every _, exercise in result { exercise.is_whole_if_shiftable() }
   }
 
-  entries = json.decode_strict<List<Entry>>(source) catch e { fail Problem.bad_json(e) }
+  listings = json.decode_strict<List<Listing>>(source) catch e { fail Problem.bad_json(e) }
   var by_name = Map<Text, Exercise>()
-  for at, entry in entries {
+  for at, listing in listings {
     invariant by_name.size == at
-    invariant every earlier in entries[..at] {
+    invariant every earlier in listings[..at] {
       by_name.get(earlier.name) is some(exercise) and earlier.describes(exercise)
     }
 
-    if by_name.has(entry.name) { fail Problem.repeated(entry.name) }
-    answer = OldChecker.trace_moves(entry.answer) catch e {
-      fail Problem.bad_answer(entry.name, e.reason)
+    if by_name.has(listing.name) { fail Problem.repeated(listing.name) }
+    answer = OldChecker.trace_moves(listing.answer) catch e {
+      fail Problem.bad_answer(listing.name, e.reason)
     }
 
-    turns = Turn.all.filter(turn => entry.turns.has(turn.degrees))
-    leeway = Leeway { may_shift: entry.may_shift, turns }
-    page = Page { reach: entry.page }
+    turns = Turn.all.filter(turn => listing.turns.has(turn.degrees))
+    leeway = Leeway { may_shift: listing.may_shift, turns }
+    page = Page { reach: listing.page }
     if page.hides_ink(answer) {
-      if not page.shows_ink(answer) { fail Problem.wholly_off_page(entry.name) }
+      if not page.shows_ink(answer) { fail Problem.wholly_off_page(listing.name) }
 
       // A shift could bring more of it onto the page, and nobody can tell how much was meant.
-      if leeway.may_shift { fail Problem.shiftable_off_page(entry.name) }
+      if leeway.may_shift { fail Problem.shiftable_off_page(listing.name) }
     }
 
-    exercise = Exercise { answer_moves: entry.answer, answer, leeway, page }
+    exercise = Exercise { answer_moves: listing.answer, answer, leeway, page }
     proof ink_on_the_page_is_asked_for(exercise)
-    by_name[entry.name] = exercise
+    by_name[listing.name] = exercise
   }
 
   by_name
 }
 
-spec fn Entry.describes(self, exercise: Exercise) -> Bool {
+spec fn Listing.describes(self, exercise: Exercise) -> Bool {
   exercise.answer_moves == @answer
     and OldChecker.trace_moves(@answer) returned exercise.answer
     and exercise.leeway.may_shift == @may_shift

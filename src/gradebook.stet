@@ -5,7 +5,7 @@ import ./entries { is_own, passes }
 import ./exercises { Exercise }
 import ./marking
 import ./register { Register }
-import ./remarking { Row }
+import ./remarking { Attempt }
 
 // Without this, Excel misreads letters that aren't ASCII.
 const byte_order_mark = "\u{feff}"
@@ -43,32 +43,33 @@ fn could_run_as_formula(name: Str) -> Bool {
 }
 
 // A cell shows credit exactly when one of that pupil's own attempts at that exercise passes, and is
-// empty only if there were none. Neither depends on the order of the rows.
+// empty only if there were none. Neither depends on the order of the attempts.
 pub proof fn credit_is_earned(
-  rows: [Row],
+  attempts: [Attempt],
   exercises: [Text],
   class: Set<Text>,
   pupil: Str,
   exercise: Str,
 ) {
-  claim if mark_cell(Register.of(rows, exercises, class), pupil, exercise) returns cell {
-    (cell == "1") == (any row in rows { is_own(row, pupil, exercise) and passes(row) })
-      and (cell == "") == every row in rows { not is_own(row, pupil, exercise) }
+  claim if mark_cell(Register.of(attempts, exercises, class), pupil, exercise) returns cell {
+    (cell == "1")
+        == (any attempt in attempts { is_own(attempt, pupil, exercise) and passes(attempt) })
+      and (cell == "") == every attempt in attempts { not is_own(attempt, pupil, exercise) }
   }
 }
 
 // Once an attempt passes, nothing that's saved before or after it can take the credit away.
 pub proof fn credit_is_kept(
-  few: [Row],
-  more: [Row],
+  few: [Attempt],
+  more: [Attempt],
   exercises: [Text],
   class: Set<Text>,
   pupil: Str,
   exercise: Str,
 ) {
-  require every row in few {
+  require every attempt in few {
     any other in more {
-      other.submission == row.submission and other.outcome == row.outcome
+      other.submission == attempt.submission and other.outcome == attempt.outcome
     }
   }
 
@@ -82,23 +83,25 @@ pub proof fn credit_is_kept(
 
 // The old checker accepts just the answer's own strokes, and work like that always has credit.
 pub proof fn old_credit_is_kept(
-  rows: [Row],
+  attempts: [Attempt],
   exercises: [Text],
   class: Set<Text>,
-  row: Row,
+  attempt: Attempt,
   task: Exercise,
 ) {
-  require rows.has(row)
-  claim if row.outcome is :marked(marked)
+  require attempts.has(attempt)
+  claim if attempt.outcome is :marked(marked)
       and marking.mark(task.answer, task.leeway, task.answer, task.page) returns marked.mark
       and mark_cell(
-        Register.of(rows, exercises, class),
-        row.submission.pupil,
-        row.submission.exercise,
+        Register.of(attempts, exercises, class),
+        attempt.submission.pupil,
+        attempt.submission.exercise,
       ) returns cell {
     cell == "1"
   }
 
-  credit_is_earned(rows, exercises, class, row.submission.pupil, row.submission.exercise)
+  credit_is_earned(
+    attempts, exercises, class, attempt.submission.pupil, attempt.submission.exercise,
+  )
   marking.exact_match_still_passes(task.answer, task.leeway, task.answer, task.page)
 }

@@ -120,7 +120,7 @@ fn run(options: Options) -> u8 {
   var failed_lookup: io.Error? = none
   refuse_misplaced_gradebook(options) catch io.Error(e) { failed_lookup = e }
 
-  register = Register.of(results.rows, by_name.keys(), class else Set())
+  register = Register.of(results.attempts, by_name.keys(), class else Set())
   for skipped in results.skipped { complain("skipped line {skipped.line}: {skipped.reason}") }
   if class is some(listed) {
     for pupil in register.pupils {

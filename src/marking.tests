@@ -71,10 +71,10 @@ fn model_passes(answer: Set<Step>, leeway: Leeway, drawn: Set<Step>) -> Bool {
   false
 }
 
-// A child's attempt is the answer, perhaps moved, with a few steps forgotten and a few slips added.
-data Attempt { turn: Turn, shift: (Small, Small)?, forgotten: sketches.Steps, slip: Scribble? }
+// A child's drawing is the answer, perhaps moved, with a few steps forgotten and a few slips added.
+data Variation { turn: Turn, shift: (Small, Small)?, forgotten: sketches.Steps, slip: Scribble? }
 
-fn Attempt.at(self, answer: [Stroke]) -> List<Stroke> {
+fn Variation.at(self, answer: [Stroke]) -> List<Stroke> {
   (right, up) = @shift else (0, 0)
   steps = placed(steps_of(answer), Placement { turn: @turn, shift: Shift { right, up } })
   var drawing = copy strokes_along(steps)[min(@forgotten, steps.size)..]
@@ -85,10 +85,10 @@ fn Attempt.at(self, answer: [Stroke]) -> List<Stroke> {
 test "marks and pieces match the model" (
   scribbles: List<Scribble>,
   leeway: Leeway,
-  attempt: Attempt,
+  variation: Variation,
 ) {
   answer = strokes_of(scribbles)
-  drawing = attempt.at(answer)
+  drawing = variation.at(answer)
   drawn = steps_of(drawing)
   result = mark(answer, leeway, drawing)
   expect (result is :passed(_)) == model_passes(steps_of(answer), leeway, drawn)
@@ -182,11 +182,12 @@ fn Border.strokes(self, times_longer: Int = 1) -> List<Stroke> {
 test "any stretch of a long pattern is shown against the closest place too" (
   border: Border,
   left_out: (Tenths, Tenths),
-  attempt: Attempt,
+  variation: Variation,
   turn: Turn,
 ) {
   answer = border.strokes()
-  drawing = attempt.at(answer[answer.size * left_out.0 / 10..answer.size * (10 - left_out.1) / 10])
+  drawing =
+    variation.at(answer[answer.size * left_out.0 / 10..answer.size * (10 - left_out.1) / 10])
   expect_closest(answer, Leeway { may_shift: true, turns: [turn] }, drawing)
 }
 
@@ -198,7 +199,7 @@ test "however long a pattern is, right lines are never called extra without a wo
 ) {
   answer = border.strokes(times_longer: 20)
   stretch = answer[answer.size * left_out.0 / 10..answer.size * (10 - left_out.1) / 10]
-  drawing = Attempt { turn, shift, forgotten: 1, slip: none }.at(stretch)
+  drawing = Variation { turn, shift, forgotten: 1, slip: none }.at(stretch)
   notes = notes_on(mark(answer, Leeway { may_shift: true, turns: [turn] }, drawing))
   expect not notes.contains("extra") or notes.ends_with("a closer place may exist")
 }
@@ -268,12 +269,12 @@ fn expect_modeled_on_page(answer: [Stroke], leeway: Leeway, drawing: [Stroke], r
 test "on a page, marks, pieces and the closest place match the model" (
   wanted: List<Scribble>,
   leeway: Leeway,
-  attempt: Attempt,
+  variation: Variation,
   scribbles: List<Scribble>,
   reach: SmallReach,
 ) {
   answer = strokes_of(wanted)
-  for drawing in [attempt.at(answer), strokes_of(scribbles)] {
+  for drawing in [variation.at(answer), strokes_of(scribbles)] {
     expect_modeled_on_page(answer, leeway, drawing, reach)
   }
 }

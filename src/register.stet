@@ -1,7 +1,7 @@
 // The pupils, the exercises and their entries. The table, the report and the gradebook all read
 // this one record, so that they agree.
 import ./entries { Entry, Names }
-import ./remarking { Row }
+import ./remarking { Attempt }
 
 pub type Register {
   pub readonly pupils: List<Text>,
@@ -10,19 +10,19 @@ pub type Register {
 }
 
 // The class comes first, and other pupils follow in the order of their first attempts.
-pub fn Register.of(rows: [Row], exercises: [Text], class: Set<Text> = Set()) -> Register {
-  claim entries.is_gathered(rows, result.by_names)
-  claim every row in rows { result.pupils.has(row.submission.pupil) }
+pub fn Register.of(attempts: [Attempt], exercises: [Text], class: Set<Text> = Set()) -> Register {
+  claim entries.is_gathered(attempts, result.by_names)
+  claim every attempt in attempts { result.pupils.has(attempt.submission.pupil) }
   claim every pupil in class { result.pupils.has(pupil) }
 
   var pupils = copy class
-  for row in rows {
+  for attempt in attempts {
     invariant every pupil in class { pupils.has(pupil) }
 
-    pupils.add(row.submission.pupil)
+    pupils.add(attempt.submission.pupil)
   }
 
-  Register { pupils: pupils.keys(), exercises: copy exercises, by_names: entries.gather(rows) }
+  Register { pupils: pupils.keys(), exercises: copy exercises, by_names: entries.gather(attempts) }
 }
 
 // Returns the entries in the pupils' order, and each pupil's in the exercises' order.

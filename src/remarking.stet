@@ -14,28 +14,32 @@ pub data Marked { drawing: List<Stroke>, has_ink_off_page: Bool, passed_before: 
 // A program that can't be run has no drawing, so it neither passes nor fails.
 pub type Outcome = marked(Marked) | not_run(reason: Text)
 
-pub data Row { line: Int, submission: Submission, outcome: Outcome }
+// A submission, with its line in the saved work and its marks.
+pub data Attempt { line: Int, submission: Submission, outcome: Outcome }
 
 // A line that isn't a submission to a known exercise.
 pub data Skipped { line: Int, reason: Text }
 
-pub type Results { pub readonly rows: List<Row> = [], pub readonly skipped: List<Skipped> = [] }
+pub type Results {
+  pub readonly attempts: List<Attempt> = [],
+  pub readonly skipped: List<Skipped> = [],
+}
 
 pub fn Results.new() -> Results { Results {} }
 
 pub fn Results.add(edit self, by_name: Map<Text, Exercise>, line: Int, source: [u8]) {
   // No line drops out unnoticed, and none disturbs the ones before it.
-  claim @rows.size + @skipped.size == old @rows.size + old @skipped.size + 1
-  claim (old @rows).is_prefix_of(@rows) and (old @skipped).is_prefix_of(@skipped)
+  claim @attempts.size + @skipped.size == old @attempts.size + old @skipped.size + 1
+  claim (old @attempts).is_prefix_of(@attempts) and (old @skipped).is_prefix_of(@skipped)
 
   // A submission to a known exercise is marked against that exercise, and only other lines are
   // skipped. Either way, it keeps its own line's number.
   claim if json.decode_strict<Submission>(source, ignores_unknown_names: true) returns work
       and by_name.get(work.exercise) is some(named) {
-    @rows.get(old @rows.size) is some(row)
-      and row.line == line
-      and row.submission == work
-      and is_outcome(named, work.moves, row.outcome)
+    @attempts.get(old @attempts.size) is some(attempt)
+      and attempt.line == line
+      and attempt.submission == work
+      and is_outcome(named, work.moves, attempt.outcome)
   } else {
     @skipped.get(old @skipped.size) is some(skipped) and skipped.line == line
   }
@@ -50,7 +54,7 @@ pub fn Results.add(edit self, by_name: Map<Text, Exercise>, line: Int, source: [
   })
 
   outcome = remark(exercise, submission.moves)
-  @rows.push(Row { line, submission, outcome })
+  @attempts.push(Attempt { line, submission, outcome })
 }
 
 // Whether both marks are for these moves and this exercise. Work goes unmarked only if the old
@@ -110,5 +114,5 @@ pub fn Outcome.change(self) -> Change {
 }
 
 pub fn Results.count(self, change: Change) -> Int {
-  @rows.count(row => row.outcome.change() == change)
+  @attempts.count(attempt => attempt.outcome.change() == change)
 }

@@ -34,7 +34,7 @@ test "bad lines and broken programs don't stop the rest" {
   results.add(by_name, 3, `{"pupil": "Cy", "exercise": "dash", "moves": "hop"}`)
   results.add(by_name, 4, `{"pupil": "Di", "exercise": "dash", "moves": "forward 2", "term": 3}`)
   expect results.skipped.map(skipped => skipped.line) == [1, 2]
-  expect results.rows.map(row => (row.line, row.outcome.change()))
+  expect results.attempts.map(attempt => (attempt.line, attempt.outcome.change()))
     == [(3, Change.not_marked), (4, Change.still_passes)]
 }
 
@@ -44,7 +44,7 @@ test "a damaged line is marked or skipped" (position: u8, new_byte: u8?) {
   if new_byte is some(byte) { source[at] = byte } else { source.truncate(at) }
   var results = Results.new()
   results.add(Map.of_pairs([("dash", exercise("forward 2"))]), 1, source)
-  expect results.rows.size + results.skipped.size == 1
+  expect results.attempts.size + results.skipped.size == 1
 }
 
 type Move = forward(sketches.Small) | left(sketches.Small) | penup | pendown

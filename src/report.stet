@@ -3,7 +3,7 @@ import markup
 import ./entries { Entry }
 import ./ink { Ink, Run }
 import ./picture
-import ./remarking { Change, Marked, Results, Row, Skipped }
+import ./remarking { Attempt, Change, Marked, Results, Skipped }
 import ./summary
 
 const head: Html = embed "report_head.html"
@@ -21,11 +21,11 @@ claim every change: Change { section_order.count_of(change) == 1 }
 
 pub fn page(results: Results) -> Html {
   // Every submission has its card, and every skipped line is named.
-  claim every row in results.rows { result.text().contains(card(row).text()) }
+  claim every attempt in results.attempts { result.text().contains(card(attempt).text()) }
   claim every skipped in results.skipped { result.text().contains(notice(skipped).text()) }
 
   var html = opening(summary.totals(results), results.skipped)
-  for change in section_order { html.add(section(change, results.rows)) }
+  for change in section_order { html.add(section(change, results.attempts)) }
   html.add("</html>\n")
   html
 }
@@ -51,15 +51,15 @@ fn opening(totals: Str, skipped: [Skipped]) -> Html {
 
 fn notice(skipped: Skipped) -> Html { "<p>Skipped line {skipped.line}: {skipped.reason}</p>\n" }
 
-fn section(change: Change, rows: [Row]) -> Html {
-  claim every row in rows {
-    if row.outcome.change() == change { result.text().contains(card(row).text()) }
+fn section(change: Change, attempts: [Attempt]) -> Html {
+  claim every attempt in attempts {
+    if attempt.outcome.change() == change { result.text().contains(card(attempt).text()) }
   }
 
-  if not rows.any(row => row.outcome.change() == change) { return "" }
+  if not attempts.any(attempt => attempt.outcome.change() == change) { return "" }
   var html: Html = "<h2>{change.title}</h2>\n<section>\n"
-  for row in rows {
-    if row.outcome.change() == change { html.add(card(row)) }
+  for attempt in attempts {
+    if attempt.outcome.change() == change { html.add(card(attempt)) }
   }
 
   html.add("</section>\n")
@@ -92,7 +92,7 @@ fn entry_card(entry: Entry) -> Html {
   }
 
   counted = entry.counted()
-  others = entry.attempts.map(row => row.line).filter(line => line != counted.line)
+  others = entry.attempts.map(attempt => attempt.line).filter(line => line != counted.line)
   card(counted, other_attempts(others))
 }
 
@@ -104,21 +104,21 @@ fn other_attempts(lines: [Int]) -> Html {
   }
 }
 
-fn card(row: Row, footnote: Html = "") -> Html {
-  claim if row.outcome is :marked(marked) {
-    result.text().contains(drawing(marked, row.submission.pupil).text())
+fn card(attempt: Attempt, footnote: Html = "") -> Html {
+  claim if attempt.outcome is :marked(marked) {
+    result.text().contains(drawing(marked, attempt.submission.pupil).text())
   }
 
-  work = row.submission
-  notes = summary.notes(row.outcome)
-  shown: Html = match row.outcome {
+  work = attempt.submission
+  notes = summary.notes(attempt.outcome)
+  shown: Html = match attempt.outcome {
     :marked(marked) => drawing(marked, work.pupil)
     :not_run(_) => ""
   }
 
   """
     <article>
-    <h3>{work.pupil} <small>{work.exercise}, line {row.line}</small></h3>
+    <h3>{work.pupil} <small>{work.exercise}, line {attempt.line}</small></h3>
     {shown}
     <p>{notes}</p>{footnote}
     <details><summary>Moves</summary><pre>{work.moves}</pre></details>

@@ -178,7 +178,7 @@ test "an entry's card has the attempt that counts, its pieces and the other atte
     ("Ed", "line", "hop"),
   ])
 
-  html = entries_page(Register.of(results.rows, ["line"]).in_order(), []).into_text()
+  html = entries_page(Register.of(results.attempts, ["line"]).in_order(), []).into_text()
   expect between(html, "<h2>", "</h2>")
     == ["Loses credit", "No credit yet", "Not marked", "Gains credit", "Keeps credit"]
   expect between(html, "<h3>", " ") == ["Ann", "Ed", "Di", "Cy", "Bo"]

@@ -11,15 +11,15 @@ const longest_aligned_name = 60  // characters
 // Returns a row for each submission, in the order that they were saved, and then the totals.
 pub fn text(results: Results) -> Text {
   var rows: List<List<Text>> = [["Line", "Pupil", "Exercise", "Old", "New", "Notes"]]
-  for row in results.rows {
-    (work, change) = (row.submission, row.outcome.change())
+  for attempt in results.attempts {
+    (work, change) = (attempt.submission, attempt.outcome.change())
     rows.push([
-      "{row.line}",
+      "{attempt.line}",
       work.pupil,
       work.exercise,
       change.old_mark,
       change.new_mark,
-      notes(row.outcome),
+      notes(attempt.outcome),
     ])
   }
 
@@ -30,16 +30,16 @@ pub fn text(results: Results) -> Text {
 pub fn entries_text(listed: [Entry], skipped: [Skipped]) -> Text {
   var rows: List<List<Text>> = [["Line", "Pupil", "Exercise", "Tries", "Old", "New", "Notes"]]
   for entry in listed {
-    row = entry.counted()
-    (work, change) = (row.submission, entry.change())
+    attempt = entry.counted()
+    (work, change) = (attempt.submission, entry.change())
     rows.push([
-      "{row.line}",
+      "{attempt.line}",
       work.pupil,
       work.exercise,
       "{entry.attempts.size}",
       change.old_mark,
       change.new_mark,
-      notes(row.outcome),
+      notes(attempt.outcome),
     ])
   }
 

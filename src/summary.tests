@@ -19,9 +19,9 @@ test "a row has its own names in full, and is never long because of another's" (
   printed = text(results)
   lines = printed.lines()
   expect lines.size == names.size + 3
-  for at, row in results.rows {
-    (line, work) = (lines[at + 1], row.submission)
-    expect line.trim_start().starts_with("{row.line}  ") and line.ends_with("pass  pass")
+  for at, attempt in results.attempts {
+    (line, work) = (lines[at + 1], attempt.submission)
+    expect line.trim_start().starts_with("{attempt.line}  ") and line.ends_with("pass  pass")
     expect line.char_count() <= work.pupil.char_count() + work.exercise.char_count() + 300
     for name in [work.pupil, work.exercise] {
       expect line.contains(unicode.format_table([[name]], []).trim())

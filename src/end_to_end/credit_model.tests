@@ -9,7 +9,7 @@ import ../reading { between }
 const two_lines = `[{"name": "b", "answer": "forward 4"}, {"name": "a", "answer": "forward 4"}]`
 
 // `missing` and `extra` are steps, counted by hand.
-table Attempt     | moves: Str                          | before: Str | now: Str | missing: Int | extra: Int {
+table Program     | moves: Str                          | before: Str | now: Str | missing: Int | extra: Int {
   exact           | "forward 4"                         | "pass"      | "pass"   | 0            | 0
   split           | "forward 1 forward 3"               | "fail"      | "pass"   | 0            | 0
   too_long        | "forward 7"                         | "fail"      | "fail"   | 0            | 3
@@ -22,19 +22,19 @@ table Attempt     | moves: Str                          | before: Str | now: Str
 }
 
 type Task = b | a | unknown
-data Saved { pupil: Pupil, task: Task, attempt: Attempt }
+data Saved { pupil: Pupil, task: Task, program: Program }
 
 // The model shares no code with the program. To it, an entry is its attempts, with their lines.
 fn best_mark(marks: [Str]) -> Str {
   if marks.has("pass") { "pass" } else if marks.has("fail") { "fail" } else { "-" }
 }
 
-fn line_that_counts(tries: [(Int, Attempt)]) -> Int {
-  if tries.first_where(((_, attempt)) => attempt.now == "pass") is some((line, _)) { return line }
-  marked = tries.filter(((_, attempt)) => attempt.now != "-")
-  inked = marked.filter(((_, attempt)) => attempt is not :blank)
+fn line_that_counts(tries: [(Int, Program)]) -> Int {
+  if tries.first_where(((_, program)) => program.now == "pass") is some((line, _)) { return line }
+  marked = tries.filter(((_, program)) => program.now != "-")
+  inked = marked.filter(((_, program)) => program is not :blank)
   choices = if inked.is_empty() { marked } else { inked }
-  closest = choices.min_by(((line, attempt)) => (attempt.missing, attempt.extra, -line))
+  closest = choices.min_by(((line, program)) => (program.missing, program.extra, -line))
   (closest else tries[tries.size - 1]).0
 }
 
@@ -54,9 +54,9 @@ fn modeled(work: [Saved], class: [Pupil]) -> Expected {
   for pupil in Set.of(class + attempting) {
     var cells = List<Text>()
     for task in [Task.b, :a] {
-      var tries = List<(Int, Attempt)>()
+      var tries = List<(Int, Program)>()
       for at, saved in work {
-        if saved.pupil == pupil and saved.task == task { tries.push((at + 1, saved.attempt)) }
+        if saved.pupil == pupil and saved.task == task { tries.push((at + 1, saved.program)) }
       }
 
       if tries.is_empty() {
@@ -64,8 +64,8 @@ fn modeled(work: [Saved], class: [Pupil]) -> Expected {
         continue
       }
 
-      before = best_mark(tries.map(((_, attempt)) => attempt.before))
-      now = best_mark(tries.map(((_, attempt)) => attempt.now))
+      before = best_mark(tries.map(((_, program)) => program.before))
+      now = best_mark(tries.map(((_, program)) => program.now))
       (heading, cell) = heading_and_cell(before, now)
       counted = line_that_counts(tries)
       others = tries.map(((line, _)) => line).filter(line => line != counted)
@@ -81,7 +81,7 @@ fn modeled(work: [Saved], class: [Pupil]) -> Expected {
 }
 
 fn write_saved(work: [Saved]) {
-  write_work(work.map(saved => (saved.pupil.spelling, saved.task.name[..], saved.attempt.moves)))
+  write_work(work.map(saved => (saved.pupil.spelling, saved.task.name[..], saved.program.moves)))
 }
 
 fn lines_on(card: Str) -> List<Int> {
