@@ -125,8 +125,8 @@ fn likely_shifts(wanted: Ink, drawn: Ink) -> List<Shift> {
   ranked.first_items(shifts_to_try).map(vote => vote.key)
 }
 
-fn longest_runs(page: Ink) -> List<Run> {
-  copy page.runs.sorted_by(run => -run.steps()).first_items(voting_runs)
+fn longest_runs(ink: Ink) -> List<Run> {
+  copy ink.runs.sorted_by(run => -run.steps()).first_items(voting_runs)
 }
 
 // Returns the shifts that bring together two parallel runs' starts, ends or middles.

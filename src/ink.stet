@@ -1,4 +1,4 @@
-// What a pen leaves on the page, with no trace of how it got there.
+// What a pen leaves on the grid, with no trace of how it got there.
 part proofs/ink
 
 import ./grid { Axis, Edge, Shift, Spot, Stroke, draws }

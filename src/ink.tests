@@ -49,7 +49,7 @@ test "a shifted drawing is found again" (scribbles: List<Scribble>, right: Small
   expect ink.shift_onto(Ink.of(moved)) == expected
 }
 
-test "no shift fits another shape or a blank page" {
+test "no shift fits another shape or a blank drawing" {
   line = Ink.of([stroke(0, 0, 2, 0)])
   for other in [Ink.of([stroke(0, 0, 3, 0)]), Ink.of([stroke(0, 0, 0, 2)]), Ink.of([])] {
     expect line.shift_onto(other) is none and other.shift_onto(line) is none

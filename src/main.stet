@@ -88,8 +88,8 @@ fn refuse_misplaced_gradebook(options: Options) {
     }
   }
 
-  page = options.report else return
-  if is_same_output(out.path(), page.path()) {
+  report_file = options.report else return
+  if is_same_output(out.path(), report_file.path()) {
     fail Failure.bad_input("the gradebook would overwrite {out}, which is the report")
   }
 }
@@ -130,13 +130,13 @@ fn run(options: Options) -> u8 {
 
   // The files come first, so that they're saved even if the table's reader goes away.
   if options.report is some(out) {
-    page = if options.by_pupil {
-      report.entries_page(register.in_order(), results.skipped)
+    html = if options.by_pupil {
+      report.entries_html(register.in_order(), results.skipped)
     } else {
-      report.page(results)
+      report.html(results)
     }
 
-    io.save_or_print(out.path(), add => add(page.text())) catch e { fail unsaved("report", e) }
+    io.save_or_print(out.path(), add => add(html.text())) catch e { fail unsaved("report", e) }
   }
 
   if options.gradebook is some(out) {

@@ -30,6 +30,6 @@ pub fn write_work(attempts: [(Str, Str, Str)]) {
   write_file("work", lines.join("\n"))
 }
 
-pub fn saved_report() -> Text { read_file("page") else panic("there's no report") }
+pub fn saved_report() -> Text { read_file("report") else panic("there's no report") }
 
 pub fn saved_gradebook() -> Text { read_file("marks") else panic("there's no gradebook") }

@@ -105,8 +105,8 @@ fn Best.consider(edit self, bundles: [Bundle], point: (Int, Int)) {
   if overlap > @overlap { self = Best { ..self, shift, overlap } }
 }
 
-fn length_along(axis: Axis, page: Ink) -> Int {
-  page.runs.sum(run => if run.axis == axis { run.steps() } else { 0 })
+fn length_along(axis: Axis, ink: Ink) -> Int {
+  ink.runs.sum(run => if run.axis == axis { run.steps() } else { 0 })
 }
 
 // The search is cut short if it leaves out a crossing that might have been better.

@@ -23,7 +23,7 @@ fn Frame.around(runs: [Run]) -> Frame {
   }
 }
 
-// A blank page is shown around the pen's start.
+// A drawing with no ink is shown around the pen's start.
 fn extent(values: [Int]) -> (Int, Int) { (values.min() else 0, values.max() else 0) }
 
 fn Frame.pixels(self, squares: Int) -> Text { (F64(squares) * size / F64(@squares)).to_fixed(1) }
@@ -54,7 +54,7 @@ fn Frame.grid_path(self) -> Text {
 
 fn layer(class: Str, path: Str) -> Html { "<path class=\"{class}\" d=\"{path}\"/>" }
 
-// The page's style colors each class. Lines have round ends, so even a tiny piece shows as a dot.
+// The report's style colors each class. Lines have round ends, so even a tiny piece shows as a dot.
 pub fn svg(drawn: [Run], missing: [Run], extra: [Run], pupil: Str) -> Html {
   // Each kind of line is drawn in full, in its own class.
   spec shown = Frame.around(drawn + missing)

@@ -1,4 +1,4 @@
-// The teacher's page, which has a card for each submission, or for each entry.
+// The teacher's report, which has a card for each submission, or for each entry.
 import markup
 import ./entries { Entry }
 import ./ink { Ink, Run }
@@ -19,7 +19,7 @@ const section_order: List<Change> = [
 
 claim every change: Change { section_order.count_of(change) == 1 }
 
-pub fn page(results: Results) -> Html {
+pub fn html(results: Results) -> Html {
   // Every submission has its card, and every skipped line is named.
   claim every attempt in results.attempts { result.text().contains(card(attempt).text()) }
   claim every skipped in results.skipped { result.text().contains(notice(skipped).text()) }
@@ -30,7 +30,7 @@ pub fn page(results: Results) -> Html {
   html
 }
 
-pub fn entries_page(listed: [Entry], skipped: [Skipped]) -> Html {
+pub fn entries_html(listed: [Entry], skipped: [Skipped]) -> Html {
   // Every entry has its card, and every skipped line is named.
   claim every entry in listed { result.text().contains(entry_card(entry).text()) }
   claim every line in skipped { result.text().contains(notice(line).text()) }

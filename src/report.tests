@@ -1,4 +1,4 @@
-// These read the page back as a teacher would, from the text of the list and the picture's pixels.
+// These read the report back as a teacher would, from the listed pieces and the picture's pixels.
 import ./exercises { Exercise }
 import ./grid { Stroke }
 import ./old_checker { OldChecker }
@@ -11,7 +11,7 @@ import ./sketches {
   Scribble, SmallReach, enlarged, moves_for, on_page, steps_of, stroke, strokes_along, strokes_of,
 }
 
-fn page_for(
+fn report_for(
   answer: [Stroke],
   leeway: Leeway,
   drawing: [Stroke],
@@ -26,7 +26,7 @@ fn page_for(
   }
 
   results = results_of(Map.of_pairs([("task", task)]), [("Ann", "task", moves_for(drawing))])
-  page(results).into_text()
+  html(results).into_text()
 }
 
 fn numbers(text: Str) -> List<F64> {
@@ -70,21 +70,21 @@ fn has_passed(html: Str) -> Bool { between(html, "<h2>", "</h2>")[0].ends_with("
 test "every piece is listed and drawn" {
   answer = [stroke(0, 0, 5, 0)]
   drawing = [stroke(1, 0, 2, 0), stroke(3, 0, 4, 0), stroke(0, 1, 0, 2), stroke(2, 3, 3, 2)]
-  html = page_for(answer, Leeway {}, drawing)
+  html = report_for(answer, Leeway {}, drawing)
   missing = [stroke(0, 0, 1, 0), stroke(2, 0, 3, 0), stroke(4, 0, 5, 0)]
   expect listed(html, "Missing") == missing and pictured(html, "missing") == missing
   expect listed(html, "Extra") == drawing[2..] and pictured(html, "extra") == drawing[2..]
   expect html.contains("<p>3 missing pieces, 2 extra pieces</p>")
 }
 
-test "a child who mends just what the page shows then passes" (
+test "a child who mends just what the report shows then passes" (
   wanted: List<Scribble>,
   scribbles: List<Scribble>,
   leeway: Leeway,
 ) {
   answer = strokes_of(wanted)
   drawn = steps_of(strokes_of(scribbles))
-  html = page_for(answer, leeway, strokes_of(scribbles))
+  html = report_for(answer, leeway, strokes_of(scribbles))
   missing = listed(html, "Missing")
   extra = listed(html, "Extra")
   expect has_passed(html) == (missing.is_empty() and extra.is_empty())
@@ -95,7 +95,7 @@ test "a child who mends just what the page shows then passes" (
   expect not drawn.has_any(steps_of(missing)) and drawn.has_all(steps_of(extra))
 
   mended = strokes_along(drawn.difference(steps_of(extra))) + missing
-  expect has_passed(page_for(answer, leeway, mended))
+  expect has_passed(report_for(answer, leeway, mended))
 }
 
 test "a card shows no ink that's off the page, and mending what it shows passes" (
@@ -107,7 +107,7 @@ test "a card shows no ink that's off the page, and mending what it shows passes"
   (answer, drawing) = (strokes_of(wanted), strokes_of(scribbles))
   drawn = steps_of(drawing)
   seen = on_page(drawn, reach)
-  html = page_for(answer, leeway, drawing, reach)
+  html = report_for(answer, leeway, drawing, reach)
   (missing, extra) = (listed(html, "Missing"), listed(html, "Extra"))
   expect steps_of(pictured(html, "drawn")) == seen and seen.has_all(steps_of(extra))
   expect pictured(html, "missing") == missing and pictured(html, "extra") == extra
@@ -115,13 +115,13 @@ test "a card shows no ink that's off the page, and mending what it shows passes"
 
   // The ink off the page doesn't even change the picture's scale.
   lookalike = strokes_along(seen)
-  expect picture_of(page_for(answer, leeway, lookalike, reach)) == picture_of(html)
+  expect picture_of(report_for(answer, leeway, lookalike, reach)) == picture_of(html)
 
   mended = strokes_along(drawn.difference(steps_of(extra))) + missing
-  expect has_passed(page_for(answer, leeway, mended, reach))
+  expect has_passed(report_for(answer, leeway, mended, reach))
 }
 
-test "the page's style makes each kind of line visible, in a color of its own" {
+test "the report's style makes each kind of line visible, in a color of its own" {
   colors = ["grid", "drawn", "missing", "extra"].map(class => {
     between(head.text(), ".{class} \{ stroke: #", ";")[0]
   })
@@ -129,7 +129,7 @@ test "the page's style makes each kind of line visible, in a color of its own" {
   expect Set.of(colors).size == 4
 
   // The pieces are painted last, so the drawing can't hide them.
-  html = page_for([stroke(0, 0, 1, 0)], Leeway {}, [])
+  html = report_for([stroke(0, 0, 1, 0)], Leeway {}, [])
   expect between(picture_of(html), `<path class="`, `"`) == ["grid", "drawn", "extra", "missing"]
 }
 
@@ -139,8 +139,8 @@ test "a drawing as wide as the grid is marked and shown, like a small one" (
   leeway: Leeway,
 ) {
   (answer, drawing) = (strokes_of(wanted), strokes_of(scribbles))
-  html = page_for(enlarged(answer), leeway, enlarged(drawing))
-  expect has_passed(html) == has_passed(page_for(answer, leeway, drawing))
+  html = report_for(enlarged(answer), leeway, enlarged(drawing))
+  expect has_passed(html) == has_passed(report_for(answer, leeway, drawing))
   for (kind, class) in [("Missing", "missing"), ("Extra", "extra")] {
     pixels = numbers(path_of(html, class))
     expect pixels.size == 4 * listed(html, kind).size and pixels.all(pixel => 0.0 < pixel < 260.0)
@@ -149,14 +149,15 @@ test "a drawing as wide as the grid is marked and shown, like a small one" (
 
 test "at the grid's edge, the missing piece is one that the pen can reach" {
   edge = grid.max_coordinate
-  html = page_for([stroke(0, 0, 5, 0)], Leeway { may_shift: true }, [stroke(edge - 2, 0, edge, 0)])
+  html =
+    report_for([stroke(0, 0, 5, 0)], Leeway { may_shift: true }, [stroke(edge - 2, 0, edge, 0)])
   expect listed(html, "Missing") == [stroke(edge - 5, 0, edge - 2, 0)]
 }
 
 test "the dot at the pen's start doesn't hide a square's last step" {
   sides = [stroke(0, 0, 100, 0), stroke(100, 0, 100, 100), stroke(100, 100, 0, 100)]
   (class, last_y) = each(("missing", 1), ("extra", -1))
-  html = page_for(sides + [stroke(0, 100, 0, 0)], Leeway {}, sides + [stroke(0, 100, 0, last_y)])
+  html = report_for(sides + [stroke(0, 100, 0, 0)], Leeway {}, sides + [stroke(0, 100, 0, last_y)])
 
   // The piece is small enough to fit under the dot, so it shows only if it's painted later.
   [_, y1, _, y2] = numbers(path_of(html, class)) else panic("not one piece")
@@ -178,7 +179,7 @@ test "an entry's card has the attempt that counts, its pieces and the other atte
     ("Ed", "line", "hop"),
   ])
 
-  html = entries_page(Register.of(results.attempts, ["line"]).in_order(), []).into_text()
+  html = entries_html(Register.of(results.attempts, ["line"]).in_order(), []).into_text()
   expect between(html, "<h2>", "</h2>")
     == ["Loses credit", "No credit yet", "Not marked", "Gains credit", "Keeps credit"]
   expect between(html, "<h3>", " ") == ["Ann", "Ed", "Di", "Cy", "Bo"]

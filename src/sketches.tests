@@ -1,4 +1,4 @@
-// Small generated drawings, and a slow and obvious model of what they leave on the page.
+// Small generated drawings, and a slow and obvious model of the ink that they leave.
 import ./grid { Point, Stroke }
 import ./ink { Run }
 import ./placement { Leeway }

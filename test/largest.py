@@ -25,9 +25,9 @@ def run(exercises, submissions):
     with open("work.jsonl", "w") as file:
         for exercise, moves in submissions:
             print(json.dumps({"pupil": "Ann", "exercise": exercise, "moves": moves}), file=file)
-    command = [os.environ["PROGRAM"], "exercises.json", "work.jsonl", "--report", "page.html"]
+    command = [os.environ["PROGRAM"], "exercises.json", "work.jsonl", "--report", "report.html"]
     lines = subprocess.run(command, check=True, capture_output=True, text=True).stdout.splitlines()
-    with open("page.html") as file:
+    with open("report.html") as file:
         cards = file.read().split("<article>")[1:]
     assert len(cards) == len(submissions)
     for card in cards:

@@ -23,7 +23,7 @@ with open("work.jsonl", "w") as file:
     for pupil, exercise, moves in work:
         print(json.dumps({"pupil": pupil, "exercise": exercise, "moves": moves}), file=file)
 
-options = "--by-pupil --class class.json --report page.html --gradebook marks.csv".split()
+options = "--by-pupil --class class.json --report report.html --gradebook marks.csv".split()
 command = [os.environ["PROGRAM"], "exercises.json", "work.jsonl", *options]
 ran = subprocess.run(command, check=True, capture_output=True, text=True)
 
@@ -36,7 +36,7 @@ assert lines[-1] == (
 ), lines[-1]
 assert re.findall(r'"(.*)" isn\'t on the class list', ran.stderr) == others + ["stuck"]
 
-with open("page.html") as file:
+with open("report.html") as file:
     named = re.findall(r"(?:, |Other attempts?: )lines? ([0-9, ]+)<", file.read())
 assert sorted(int(line) for line in ", ".join(named).split(", ")) == list(range(1, 100_001))
 

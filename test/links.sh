@@ -10,10 +10,10 @@ ln class.json hard
 ln -s new dangling
 ln -s dangling further
 ln -s loop loop
-echo 'an old report' > page
-ln page page-too
+echo 'an old report' > report
+ln report report-too
 
-files() { ls -R . && cksum exercises.json submissions.jsonl class.json page; }
+files() { ls -R . && cksum exercises.json submissions.jsonl class.json report; }
 
 # The program has to exit with the given code, and change no file.
 stops_with() {
@@ -32,7 +32,7 @@ stops_with 2 --report new --gradebook soft
 stops_with 2 --report new --gradebook hard
 stops_with 2 --report new --gradebook term/../exercises.json
 stops_with 2 --report hard --gradebook new
-stops_with 2 --report page --gradebook page-too
+stops_with 2 --report report --gradebook report-too
 stops_with 2 --report new --gradebook "$PWD/new"
 stops_with 2 --report term/new --gradebook week/../new
 stops_with 2 --report term/week/new --gradebook week/new

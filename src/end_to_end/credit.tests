@@ -144,7 +144,7 @@ test "by pupil, a skipped line belongs to no entry" with scenarios {
     )
     totals = "Keeps credit: 1. Gains credit: 1. No credit yet: 0. Loses credit: 0. Not marked: 0. "
       + "Lines skipped: 2."
-    expect run_command("exercises work --by-pupil --report page") == CommandResult {
+    expect run_command("exercises work --by-pupil --report report") == CommandResult {
       exit_code: 1,
       stdout: """
         Line  Pupil  Exercise  Tries  Old   New   Notes
@@ -193,7 +193,7 @@ test "the class comes first in the entries only, and each other pupil gets one w
 
 test "a class list that can't be used stops the run" with scenarios {
   with_tool(() => {
-    command = "exercises work --by-pupil --class class --report page"
+    command = "exercises work --by-pupil --class class --report report"
     expect run_command(command)
       == CommandResult { exit_code: 2, stderr: "fairmark: \"class\": no such file or folder\n" }
 
@@ -209,7 +209,7 @@ test "a class list that can't be used stops the run" with scenarios {
       expect ran.exit_code == 2 and ran.stdout == "" and ran.stderr.starts_with("fairmark: class: ")
     }
 
-    expect read_file("page") is none
+    expect read_file("report") is none
   })
 }
 
@@ -225,7 +225,7 @@ test "the options combine, and the gradebook replaces an older one" with scenari
       ("Chloé", "square", "left 90 repeat 4 [forward 4 right 90]"),
       ("Chloé", "square", "forward 4"),
     ])
-    ran = run_command("exercises work --by-pupil --class class --gradebook marks --report page")
+    ran = run_command("exercises work --by-pupil --class class --gradebook marks --report report")
     expect ran == CommandResult {
       stdout: """
         Line  Pupil  Exercise  Tries  Old   New   Notes
@@ -279,7 +279,7 @@ test "with no work yet, the table and the report are empty, and the gradebook ha
     write_file("class", `["Ada", "Ben"]`)
     write_work([])
     totals = "Keeps credit: 0. Gains credit: 0. No credit yet: 0. Loses credit: 0. Not marked: 0."
-    expect run_command("exercises work --by-pupil --class class --report page --gradebook marks")
+    expect run_command("exercises work --by-pupil --class class --report report --gradebook marks")
       == CommandResult { stdout: "Line  Pupil  Exercise  Tries  Old  New  Notes\n\n{totals}\n" }
     expect saved_report().ends_with("<p>{totals}</p>\n</html>\n")
     expect saved_gradebook() == "\u{feff}Pupil,square,Total\r\nAda,,0\r\nBen,,0\r\n"

@@ -100,7 +100,7 @@ test "the table, the report and the gradebook agree with a plain model, in any o
     write_file("exercises", two_lines)
     write_file("class", json.encode(class.map(pupil => "{pupil.spelling}")))
     write_saved(work)
-    ran = run_command("exercises work --by-pupil --class class --report page --gradebook marks")
+    ran = run_command("exercises work --by-pupil --class class --report report --gradebook marks")
     expect ran.exit_code == if work.any(saved => saved.task is :unknown) { 1 } else { 0 }
     expect saved_gradebook() == expected.book
 

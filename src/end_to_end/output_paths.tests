@@ -24,18 +24,18 @@ test "nothing is written if the gradebook names an input or the report" with sce
     ("exercises", "an input"),
     ("work", "an input"),
     ("class", "an input"),
-    ("page", "the report"),
+    ("report", "the report"),
   )
   with_tool(() => {
     write_file("class", "[]")
     before = read_file(name)
-    expect run_command("exercises work --class class --report page --gradebook ./{name}")
+    expect run_command("exercises work --class class --report report --gradebook ./{name}")
       == CommandResult {
         exit_code: 2,
         stderr: "fairmark: the gradebook would overwrite ./{name}, which is {role}\n",
       }
 
-    expect read_file(name) == before and read_file("page") is none
+    expect read_file(name) == before and read_file("report") is none
   })
 }
 
@@ -96,10 +96,10 @@ test "a gradebook that can't be saved is lost output" with scenarios {
 
 test "a report path that goes through a file is blamed on the report" with scenarios {
   with_tool(() => {
-    expect run_command("exercises work --report exercises/page --gradebook marks")
+    expect run_command("exercises work --report exercises/report --gradebook marks")
       == CommandResult {
         exit_code: 3,
-        stderr: "fairmark: the report wasn't saved: \"exercises/page\": it isn't a folder\n",
+        stderr: "fairmark: the report wasn't saved: \"exercises/report\": it isn't a folder\n",
       }
 
     expect read_file("marks") is none
@@ -108,13 +108,13 @@ test "a report path that goes through a file is blamed on the report" with scena
 
 test "a gradebook path that goes through a file doesn't stop the report" with scenarios {
   with_tool(() => {
-    expect run_command("exercises work --report page --gradebook exercises/marks")
+    expect run_command("exercises work --report report --gradebook exercises/marks")
       == CommandResult {
         exit_code: 3,
         stderr: "fairmark: the gradebook wasn't saved: \"exercises/marks\": it isn't a folder\n",
       }
 
-    expect read_file("page") is some(page) and page.count("<article>") == 8
+    expect read_file("report") is some(report) and report.count("<article>") == 8
   })
 }
 
@@ -136,23 +136,23 @@ fn any_file_has(names: [Str], text: Str) -> Bool {
 test "wherever the outputs go, they're saved in order, and the first that fails is named"
     with scenarios {
   // A report whose own path is a loop is refused with 2, before anything is read.
-  for_page = each(Destination.all.filter(destination => destination is not :via_loop))
+  for_report = each(Destination.all.filter(destination => destination is not :via_loop))
   for_marks = each(Destination.all)
-  (page, marks) = ("{for_page.prefix}page", "{for_marks.prefix}marks")
+  (report, marks) = ("{for_report.prefix}report", "{for_marks.prefix}marks")
   with_tool(() => {
-    for name in ["older-page", "older-marks"] { write_file(name, "last term's") }
+    for name in ["older-report", "older-marks"] { write_file(name, "last term's") }
     file_details.make_symlink("work", "link")
     file_details.make_symlink("loop", "loop")
-    ran = run_command("exercises work --report {page} --gradebook {marks}")
+    ran = run_command("exercises work --report {report} --gradebook {marks}")
 
-    saves_both = for_page.can_save and for_marks.can_save
+    saves_both = for_report.can_save and for_marks.can_save
     expect ran.exit_code == if saves_both { 0 } else { 3 }
     if not saves_both {
-      (output, path) = if for_page.can_save { ("gradebook", marks) } else { ("report", page) }
+      (output, path) = if for_report.can_save { ("gradebook", marks) } else { ("report", report) }
       expect ran.stderr.starts_with("fairmark: the {output} wasn't saved: \"{path}\": ")
     }
 
-    expect any_file_has(["page", "older-page"], "<article>") == for_page.can_save
+    expect any_file_has(["report", "older-report"], "<article>") == for_report.can_save
     expect any_file_has(["marks", "older-marks"], "Pupil,") == saves_both
     expect read_file_bytes("exercises") == sample_exercises
     expect read_file_bytes("work") == sample_submissions
@@ -161,20 +161,20 @@ test "wherever the outputs go, they're saved in order, and the first that fails 
 
 test "a lookup that fails never lets the gradebook overwrite an input or the report"
     with scenarios {
-  name = each("work", "page")
+  name = each("work", "report")
   call = each(0..40)
   with_tool(() => {
     scenarios.main_host().edit_disk(disk => { disk.failing_calls = [call] })
-    ran = run_command("exercises work --report page --gradebook {name}")
+    ran = run_command("exercises work --report report --gradebook {name}")
     scenarios.main_host().edit_disk(disk => { disk.failing_calls = [] })
-    expect ran.exit_code is 2 | 3 and not any_file_has(["work", "page"], "Pupil,")
+    expect ran.exit_code is 2 | 3 and not any_file_has(["work", "report"], "Pupil,")
   })
 }
 
 test "whatever fails, the report is the old one or the new one" with scenarios {
   with_tool(() => {
-    write_file("page", "last term's report")
-    check_all_or_nothing("exercises work --report page")
+    write_file("report", "last term's report")
+    check_all_or_nothing("exercises work --report report")
   })
 }
 

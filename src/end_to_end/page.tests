@@ -134,7 +134,7 @@ test "the page combines with shifts and turns" with scenarios {
         "penup forward 2 pendown left 90 forward 6 right 135 forward 3 right 135 forward 3",
       ),
     ])
-    expect run_command("exercises work --report page") == CommandResult {
+    expect run_command("exercises work --report report") == CommandResult {
       stdout: """
         Line  Pupil  Exercise  Old   New   Notes
            1  Ada    flag      fail  pass  allowing a 270° left turn and a shift of (4, 0), ignoring ink off the page

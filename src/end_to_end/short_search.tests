@@ -23,7 +23,7 @@ test "the Notes say when the search for the closest place was cut short, and onl
       ("Ada", "turned", "left 90 {dashed_sides(3, 300)}"),
       ("Ada", "short", "left 90 {dashed_sides(3, 25)}"),
     ])
-    expect run_command("exercises work --report page") == CommandResult {
+    expect run_command("exercises work --report report") == CommandResult {
       stdout: """
         Line  Pupil  Exercise  Old   New   Notes
            1  Ada    dashes    fail  fail  900 missing pieces, 600 extra pieces, allowing a shift of (-599, 600), a closer place may exist
@@ -54,7 +54,7 @@ test "by pupil, a short search is noted too, just before the ink off the page" w
     ])
     notes = "900 missing pieces, 600 extra pieces, allowing a shift of (-599, 600), "
       + "a closer place may exist, ignoring ink off the page"
-    expect run_command("exercises work --by-pupil --report page") == CommandResult {
+    expect run_command("exercises work --by-pupil --report report") == CommandResult {
       stdout: """
         Line  Pupil  Exercise  Tries  Old   New   Notes
            1  Ada    dashes        2  fail  fail  {notes}

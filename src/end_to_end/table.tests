@@ -170,13 +170,13 @@ test "one very long name doesn't pad the other rows" with scenarios {
 
 test "the report draws all the work, and lists the pieces" with scenarios {
   with_tool(() => {
-    expect run_command("exercises work --report page")
+    expect run_command("exercises work --report report")
       == CommandResult { stdout: "{sample_output}\n" }
-    page = saved_report()
-    expect page.count("<article>") == 8 and page.count(`role="img"`) == 7
+    html = saved_report()
+    expect html.count("<article>") == 8 and html.count(`role="img"`) == 7
 
     // Chloé's card is the first.
-    card = page.cut_text("</article>").0
+    card = html.cut_text("</article>").0
     expect card.contains("<h2>Still fails</h2>") and card.contains("Chloé")
     expect card.contains("<li>Missing: (0, 0) to (0, 2)</li><li>Extra: (4, 0) to (5, 0)</li>")
     expect card.contains(`class="missing" d="M37.1 185.7L37.1 111.4"`)
@@ -194,7 +194,7 @@ test "a child can't put markup in the report" with scenarios {
         {"pupil": "Lu", "exercise": "<script>", "moves": ""}
         `,
     )
-    expect run_command("exercises work --report page").exit_code == 1
+    expect run_command("exercises work --report report").exit_code == 1
     expect not saved_report().contains("<script") and saved_report().contains("Skipped line 3")
   })
 }
@@ -259,7 +259,7 @@ test "each line of an archive is accounted for, once and under its own number" (
   with_tool(() => {
     write_file("exercises", two_exercises)
     write_file("work", archive)
-    ran = run_command("exercises work --report page")
+    ran = run_command("exercises work --report report")
     expect ran.exit_code == if skipped.is_empty() { 0 } else { 1 }
     expect between(ran.stderr, "skipped line ", ":") == skipped
     expect between(saved_report(), "Skipped line ", ":") == skipped
