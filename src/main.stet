@@ -13,6 +13,7 @@ import ./remarking { Results }
 import ./report
 import ./saved_work
 import ./summary
+import ./view { View }
 
 // Marks saved drawings again, whatever the order of their strokes, and compares the marks.
 data Options {
@@ -128,14 +129,15 @@ fn run(options: Options) -> u8 {
     }
   }
 
+  view = if options.by_pupil {
+    View.of_entries(register.in_order(), results.skipped)
+  } else {
+    View.of_attempts(results)
+  }
+
   // The files come first, so that they're saved even if the table's reader goes away.
   if options.report is some(out) {
-    html = if options.by_pupil {
-      report.entries_html(register.in_order(), results.skipped)
-    } else {
-      report.html(results)
-    }
-
+    html = report.render(view)
     io.save_or_print(out.path(), add => add(html.text())) catch e { fail unsaved("report", e) }
   }
 
@@ -146,13 +148,9 @@ fn run(options: Options) -> u8 {
     }
   }
 
-  printed = if options.by_pupil {
-    summary.entries_text(register.in_order(), results.skipped)
-  } else {
-    summary.text(results)
+  io.write_stdout(summary.text(view)) catch e {
+    fail Failure.lost_output("the output is incomplete: {e}")
   }
-
-  io.write_stdout(printed) catch e { fail Failure.lost_output("the output is incomplete: {e}") }
 
   if results.skipped.is_empty() { 0 } else { 1 }
 }

@@ -112,7 +112,3 @@ pub fn Outcome.passes_now(self) -> Bool { self is :marked(marked) and marked.mar
 pub fn Outcome.change(self) -> Change {
   if self is :marked(_) { Change.between(@passed_before(), @passes_now()) } else { :not_marked }
 }
-
-pub fn Results.count(self, change: Change) -> Int {
-  @attempts.count(attempt => attempt.outcome.change() == change)
-}

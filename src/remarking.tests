@@ -2,6 +2,7 @@ import ./pages { Page }
 import ./placement { Leeway }
 import ./sketches
 import ./summary
+import ./view { View }
 
 // Marks each pupil, exercise and moves, as if they'd been saved on lines 1, 2, 3 and so on.
 pub fn results_of(by_name: Map<Text, Exercise>, work: [(Str, Str, Str)]) -> Results {
@@ -86,7 +87,7 @@ test "if the old checker ever accepts a wrong drawing, the teacher is told" {
   var results = Results.new()
   OldChecker.accepts.answer_next(true)
   results.add(by_name, 1, `{"pupil": "Ann", "exercise": "dash", "moves": "forward 1"}`)
-  expect summary.totals(results)
+  expect summary.totals(View.of_attempts(results))
     == "Still passes: 0. Now passes: 0. Still fails: 0. Now fails: 1. Not marked: 0."
 }
 

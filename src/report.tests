@@ -26,7 +26,7 @@ fn report_for(
   }
 
   results = results_of(Map.of_pairs([("task", task)]), [("Ann", "task", moves_for(drawing))])
-  html(results).into_text()
+  render(View.of_attempts(results)).into_text()
 }
 
 fn numbers(text: Str) -> List<F64> {
@@ -179,7 +179,8 @@ test "an entry's card has the attempt that counts, its pieces and the other atte
     ("Ed", "line", "hop"),
   ])
 
-  html = entries_html(Register.of(results.attempts, ["line"]).in_order(), []).into_text()
+  register = Register.of(results.attempts, ["line"])
+  html = render(View.of_entries(register.in_order(), [])).into_text()
   expect between(html, "<h2>", "</h2>")
     == ["Loses credit", "No credit yet", "Not marked", "Gains credit", "Keeps credit"]
   expect between(html, "<h3>", " ") == ["Ann", "Ed", "Di", "Cy", "Bo"]

@@ -1,49 +1,41 @@
 // The comparison of old and new marks, in words.
 import unicode
-import ./entries { Entry }
 import ./grid { Shift }
 import ./ink { Run }
 import ./placement { Placement }
-import ./remarking { Change, Outcome, Results, Skipped }
+import ./remarking { Change, Outcome }
+import ./view { Item, View }
 
 const longest_aligned_name = 60  // characters
 
-// Returns a row for each submission, in the order that they were saved, and then the totals.
-pub fn text(results: Results) -> Text {
-  var rows: List<List<Text>> = [["Line", "Pupil", "Exercise", "Old", "New", "Notes"]]
-  for attempt in results.attempts {
-    (work, change) = (attempt.submission, attempt.outcome.change())
-    rows.push([
-      "{attempt.line}",
-      work.pupil,
-      work.exercise,
-      change.old_mark,
-      change.new_mark,
-      notes(attempt.outcome),
-    ])
-  }
-
-  "{aligned(rows, [:right])}\n{totals(results)}\n"
+table Column | title: Str | alignment: unicode.Align {
+  line       | "Line"     | :right
+  pupil      | "Pupil"    | :left
+  exercise   | "Exercise" | :left
+  tries      | "Tries"    | :right
+  old_mark   | "Old"      | :left
+  new_mark   | "New"      | :left
+  notes      | "Notes"    | :left
 }
 
-// Returns a row for each entry, and then the totals.
-pub fn entries_text(listed: [Entry], skipped: [Skipped]) -> Text {
-  var rows: List<List<Text>> = [["Line", "Pupil", "Exercise", "Tries", "Old", "New", "Notes"]]
-  for entry in listed {
-    attempt = entry.counted()
-    (work, change) = (attempt.submission, entry.change())
-    rows.push([
-      "{attempt.line}",
-      work.pupil,
-      work.exercise,
-      "{entry.attempts.size}",
-      change.old_mark,
-      change.new_mark,
-      notes(attempt.outcome),
-    ])
+fn Column.cell(self, item: Item) -> Text {
+  match self {
+    :line => "{item.attempt.line}"
+    :pupil => item.attempt.submission.pupil
+    :exercise => item.attempt.submission.exercise
+    :tries => "{item.tries()}"
+    :old_mark => item.change.old_mark
+    :new_mark => item.change.new_mark
+    :notes => notes(item.attempt.outcome)
   }
+}
 
-  "{aligned(rows, [:right, :left, :left, :right])}\n{entries_totals(listed, skipped)}\n"
+// Returns the table, with a row for each item, and then the totals.
+pub fn text(view: View) -> Text {
+  columns = Column.all.filter(column => view.is_by_pupil or column is not :tries)
+  var rows: List<List<Text>> = [columns.map(column => copy column.title)]
+  for item in view.items { rows.push(columns.map(column => column.cell(item))) }
+  "{aligned(rows, columns.map(column => column.alignment))}\n{totals(view)}\n"
 }
 
 // A row with a very long name is laid out alone, apart from its number, so that the other rows
@@ -69,19 +61,12 @@ fn has_long_name(row: [Text]) -> Bool {
   max(pupil.char_count(), exercise.char_count()) > longest_aligned_name
 }
 
-pub fn totals(results: Results) -> Text {
-  totals_line(results.skipped, change => "{change.title}: {results.count(change)}.")
-}
-
-pub fn entries_totals(listed: [Entry], skipped: [Skipped]) -> Text {
-  totals_line(skipped, change => {
-    "{change.entry_title}: {listed.count(entry => entry.change() == change)}."
+pub fn totals(view: View) -> Text {
+  var counts = Change.all.map(change => {
+    "{view.title(change)}: {view.items.count(item => item.change == change)}."
   })
-}
 
-fn totals_line(skipped: [Skipped], total: fn(Change) -> Text) -> Text {
-  var counts = Change.all.map(total)
-  if not skipped.is_empty() { counts.push("Lines skipped: {skipped.size}.") }
+  if not view.skipped.is_empty() { counts.push("Lines skipped: {view.skipped.size}.") }
   counts.join(" ")
 }
 

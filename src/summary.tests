@@ -16,7 +16,7 @@ test "a row has its own names in full, and is never long because of another's" (
   by_name = Map.of(spelled, ((_, task)) => (task, blank))
   results = results_of(by_name, spelled.map(((pupil, task)) => (pupil[..], task[..], ""[..])))
 
-  printed = text(results)
+  printed = text(View.of_attempts(results))
   lines = printed.lines()
   expect lines.size == names.size + 3
   for at, attempt in results.attempts {
