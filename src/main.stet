@@ -2,12 +2,13 @@
 //
 // Marks saved drawings again, and compares each new mark with the old checker's.
 import cli
-import file_details
 import io
 import system
 import ./class_list
 import ./exercises { Exercise }
+import ./failure { Failure }
 import ./gradebook
+import ./outputs
 import ./register { Register }
 import ./remarking { Results }
 import ./report
@@ -33,14 +34,14 @@ Options is cli.Cli {
   gradebook as "--gradebook FILE"
 }
 
-// Each holds the message for the user.
-type Failure = bad_input(Text) | lost_output(Text)
-
 fn read_exercises(options: Options) -> Map<Text, Exercise> {
   source = io.read(options.exercises.path()) catch e { fail Failure.bad_input("{e}") }
-  exercises.read_all(source) catch problem {
+  by_name = exercises.read_all(source) catch problem {
     fail Failure.bad_input("{options.exercises}: {problem.message()}")
   }
+
+  for warning in exercises.warnings(by_name) { complain(warning) }
+  by_name
 }
 
 fn read_class(options: Options) -> Set<Text>? {
@@ -69,66 +70,30 @@ fn Options.inputs(self) -> List<Path> {
   paths
 }
 
-fn refuse_to_overwrite_input(options: Options) {
-  out = options.report else return
-  for input in options.inputs() {
-    is_input = io.is_same_file(out.path(), input) catch e { fail Failure.bad_input("{e}") }
-    if is_input {
-      fail Failure.bad_input("the report would overwrite {out}, which is an input")
-    }
+fn warn_about_work(results: Results, pupils: [Text], class: Set<Text>?) {
+  for skipped in results.skipped { complain("skipped line {skipped.line}: {skipped.reason}") }
+  listed = class else return
+  for pupil in pupils {
+    if not listed.has(pupil) { complain("\"{pupil}\" isn't on the class list") }
   }
 }
 
-// Fails with an `io.Error` if a path can't be looked up, so that there's no telling. Call this once
-// the inputs have been read, so that such a path is an output's.
-fn refuse_misplaced_gradebook(options: Options) {
-  out = options.gradebook else return
-  for input in options.inputs() {
-    if io.is_same_file(out.path(), input) {
-      fail Failure.bad_input("the gradebook would overwrite {out}, which is an input")
-    }
-  }
-
-  report_file = options.report else return
-  if is_same_output(out.path(), report_file.path()) {
-    fail Failure.bad_input("the gradebook would overwrite {out}, which is the report")
+fn print_table(view: View) {
+  io.write_stdout(summary.text(view)) catch e {
+    fail Failure.lost_output("the output is incomplete: {e}")
   }
 }
 
-// Neither file has to exist yet, and either path may be a link to where it will be saved.
-fn is_same_output(first: Path, second: Path) -> Bool {
-  if io.stat(first) is not none or io.stat(second) is not none {
-    return io.is_same_file(first, second)
-  }
-
-  (a, b) = (file_details.resolve_link(first), file_details.resolve_link(second))
-  io.is_within(a, b) and io.is_within(b, a)
-}
-
-fn unsaved(output: Str, error: io.Error) -> Failure {
-  :lost_output("the {output} wasn't saved: {error}")
-}
-
+// The order of these steps decides the order of the messages, and which failure is reported.
 fn run(options: Options) -> u8 {
-  refuse_to_overwrite_input(options)
+  report_output = outputs.check_report(options.report, options.inputs())
   by_name = read_exercises(options)
-  for warning in exercises.warnings(by_name) { complain(warning) }
   class = read_class(options)
   results = remark_submissions(options, by_name)
-
-  // It isn't safe to save the gradebook after a failed lookup, but the report still has its turn.
-  // If the bad path is the report's, saving that fails first.
-  var failed_lookup: io.Error? = none
-  refuse_misplaced_gradebook(options) catch io.Error(e) { failed_lookup = e }
+  gradebook_output = outputs.check_gradebook(options.gradebook, options.inputs(), report_output)
 
   register = Register.of(results.attempts, by_name.keys(), class else Set())
-  for skipped in results.skipped { complain("skipped line {skipped.line}: {skipped.reason}") }
-  if class is some(listed) {
-    for pupil in register.pupils {
-      if not listed.has(pupil) { complain("\"{pupil}\" isn't on the class list") }
-    }
-  }
-
+  warn_about_work(results, register.pupils, class)
   view = if options.by_pupil {
     View.of_entries(register.in_order(), results.skipped)
   } else {
@@ -136,21 +101,9 @@ fn run(options: Options) -> u8 {
   }
 
   // The files come first, so that they're saved even if the table's reader goes away.
-  if options.report is some(out) {
-    html = report.render(view)
-    io.save_or_print(out.path(), add => add(html.text())) catch e { fail unsaved("report", e) }
-  }
-
-  if options.gradebook is some(out) {
-    if failed_lookup is some(e) { fail unsaved("gradebook", e) }
-    io.save_or_print(out.path(), add => add(gradebook.text(register))) catch e {
-      fail unsaved("gradebook", e)
-    }
-  }
-
-  io.write_stdout(summary.text(view)) catch e {
-    fail Failure.lost_output("the output is incomplete: {e}")
-  }
+  if report_output is some(output) { output.save(report.render(view).text()) }
+  if gradebook_output is some(output) { output.save(gradebook.text(register)) }
+  print_table(view)
 
   if results.skipped.is_empty() { 0 } else { 1 }
 }
