@@ -1,24 +1,32 @@
 // Chooses where to lay the answer over a failing drawing, so that its pieces show the child's slip
 // and not the shift or turn. It never decides who passes.
-import ./grid { Shift, Stroke }
+//
+// Where the answer may shift, each turn gets two searches. A quick vote picks the likely shifts,
+// and then `overlap.best_shift` looks through them all. The vote isn't just a shortcut:
+// - It decides between shifts that are equally close, since the full search replaces a shift only
+//   with a closer one. The vote favors those that line up the starts, ends or middles of long
+//   lines, which is most likely what the child meant.
+// - It's all that there is for a drawing that's too large for the full search.
+// - It gives the full search a score to beat, so that most of that search can be skipped.
+import ./grid { Room, Shift, Stroke }
 import ./ink { Ink, Run }
-import ./overlap
+import ./overlap { Search }
 import ./pages { Page }
 import ./placement { Leeway, Placement, Turn }
 
-// These keep a huge scribble quick. Raising them can only find a closer place.
+// These keep a huge scribble quick. Changing the first two can change which shift wins a tie.
 const voting_runs = 64
 const shifts_to_try = 32
-const most_pairs_to_search = 1_000_000  // With more pairs of runs, only likely shifts are tried.
+const most_pairs_to_search = 1_000_000
 
 // If the search was cut short, a closer place may exist.
-pub data Closest { placement: Placement, is_search_cut_short: Bool = false }
+pub data Closest { placement: Placement, search: Search }
 
 // The answer's length is the same in every place, so less that's missing is also less that's extra.
 pub fn place(answer: [Stroke], leeway: Leeway, drawn: Ink, page: Page = Page {}) -> Closest {
   proved require Placement {}.is_on_page(answer, page)
   claim leeway.permits(result.placement) and result.placement.is_on_page(answer, page)
-  claim if result.is_search_cut_short { leeway.may_shift }
+  claim if result.search is :cut_short { leeway.may_shift }
 
   // No permitted turn fits better without a shift, and no smaller one fits as well.
   claim every turn: Turn {
@@ -29,7 +37,7 @@ pub fn place(answer: [Stroke], leeway: Leeway, drawn: Ink, page: Page = Page {})
   }
 
   var best = Best { place: Placement {}, missing: missing_at(Placement {}, answer, drawn) }
-  var is_search_cut_short = false
+  var search = Search.complete
   for at, turn in Turn.all {
     invariant if missing_at(best.place, answer, drawn) returns missing { missing == best.missing }
     invariant best.place.turn is :unturned or Int(best.place.turn) < at
@@ -39,13 +47,12 @@ pub fn place(answer: [Stroke], leeway: Leeway, drawn: Ink, page: Page = Page {})
       }
     }
 
-    if leeway.permits_turn(turn) {
-      is_cut_short = best.consider_turn(turn, answer, leeway.may_shift, drawn, page)
-      if is_cut_short { is_search_cut_short = true }
-    }
+    if not leeway.permits_turn(turn) { continue }
+    turn_search = best.consider_turn(turn, answer, leeway.may_shift, drawn, page)
+    if turn_search is :cut_short { search = :cut_short }
   }
 
-  Closest { placement: best.place, is_search_cut_short }
+  Closest { placement: best.place, search }
 }
 
 spec fn is_preferred(turn: Turn, missing: Int, other: Turn, answer: [Stroke], drawn: Ink) -> Bool {
@@ -58,9 +65,10 @@ fn missing_at(where_laid: Placement, answer: [Stroke], drawn: Ink) -> Int {
   missing_steps(where_laid.ink(answer), drawn)
 }
 
+// The closest place so far, and the steps that are missing there.
 data Best { place: Placement, missing: Int }
 
-// Returns whether the search for this turn's best shift was cut short.
+// Each turn is searched as fully as it can be, or a smaller one could lose a tie to a larger one.
 fn Best.consider_turn(
   edit self,
   turn: Turn,
@@ -68,9 +76,9 @@ fn Best.consider_turn(
   may_shift: Bool,
   drawn: Ink,
   page: Page,
-) -> Bool {
+) -> Search {
   proved require Placement {}.is_on_page(answer, page)
-  claim if result { may_shift }
+  claim if result is :cut_short { may_shift }
   claim if missing_at(Placement { turn }, answer, drawn) returns unshifted { @missing <= unshifted }
   claim self == old self
     or (@missing < old @missing and @place.turn == turn and (may_shift or @place.shift == Shift {}))
@@ -81,23 +89,31 @@ fn Best.consider_turn(
 
   turned = turn.ink(answer)
   @consider(Placement { turn }, turned, drawn)
-  if not may_shift { return false }
+  if not may_shift { return :complete }
 
   // A missing piece that's off the page could never be drawn, or would be ignored if it were.
   room = turn.room(answer, page)
+  @consider_likely_shifts(turn, turned, drawn, room)
+  @consider_every_shift(turn, turned, drawn, room)
+}
+
+fn Best.consider_likely_shifts(edit self, turn: Turn, turned: Ink, drawn: Ink, room: Room) {
   for shift in likely_shifts(turned, drawn) {
     @consider(Placement { turn, shift: room.nearest(shift) }, turned, drawn)
   }
+}
 
-  // A shift that was overlooked here would lose a tie to a larger turn.
-  if turned.runs.size * drawn.runs.size > most_pairs_to_search { return true }
+fn Best.consider_every_shift(edit self, turn: Turn, turned: Ink, drawn: Ink, room: Room) -> Search {
+  // The work grows with the pairs of runs, so past this limit the likely shifts have to do.
+  if turned.runs.size * drawn.runs.size > most_pairs_to_search { return :cut_short }
+
   to_beat = turned.runs.sum(run => run.steps()) - @missing
   found = overlap.best_shift(turned, drawn, room, to_beat)
   if found.shift is some(shift) {
     @consider(Placement { turn, shift: room.nearest(shift) }, turned, drawn)
   }
 
-  found.is_cut_short
+  found.search
 }
 
 // A tie goes to the place that's tried first, so the answer isn't moved for nothing.
@@ -109,6 +125,7 @@ fn Best.consider(edit self, other: Placement, turned: Ink, drawn: Ink) {
 fn missing_steps(wanted: Ink, drawn: Ink) -> Int { wanted.without(drawn).sum(run => run.steps()) }
 
 // Each pair of parallel runs votes for the shifts that line them up, by how much they'd overlap.
+// Returns the shifts with the most votes, best first.
 fn likely_shifts(wanted: Ink, drawn: Ink) -> List<Shift> {
   var votes = Map<Shift, Int>()
   targets = longest_runs(drawn)

@@ -49,8 +49,8 @@ test "a tie still goes to the smaller turn when each drawing has 100 lines" {
 }
 
 test "the search is cut short only past a million pairs of lines" {
-  (lines, is_cut_short) = each((1000, false), (1001, true))
+  (lines, search) = each((1000, Search.complete), (1001, Search.cut_short))
   answer = List.filled_by(1000, i => stroke(2 * i, 0, 2 * i + 1, 0))
   drawn = Ink.of(List.filled_by(lines, i => stroke(2 * i, 0, 2 * i, 1)))
-  expect place(answer, Leeway { may_shift: true }, drawn).is_search_cut_short == is_cut_short
+  expect place(answer, Leeway { may_shift: true }, drawn).search == search
 }

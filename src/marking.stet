@@ -2,6 +2,7 @@
 import ./closest
 import ./grid { Edge, Stroke, draws }
 import ./ink { Ink, Run, covers }
+import ./overlap { Search }
 import ./pages { Page }
 import ./placement { Leeway, Placement }
 
@@ -12,7 +13,7 @@ pub data Difference {
   placement: Placement,
   missing: List<Run>,
   extra: List<Run>,
-  is_search_cut_short: Bool,  // so a closer place may exist
+  search: Search,  // If it was cut short, a closer place may exist.
 }
 
 pub fn mark(answer: [Stroke], leeway: Leeway, drawing: [Stroke], page: Page = Page {}) -> Mark {
@@ -80,7 +81,7 @@ fn mark_ink(answer: [Stroke], leeway: Leeway, drawn: Ink, page: Page) -> Mark {
     placement: found.placement,
     missing: wanted.without(drawn),
     extra: drawn.without(wanted),
-    is_search_cut_short: found.is_search_cut_short,
+    search: found.search,
   })
 }
 

@@ -97,20 +97,23 @@ fn crossing(axis: Axis, offset: Int, later_axis: Axis, later_offset: Int) -> Int
   }
 }
 
-data Best { room: Room, shift: Shift?, overlap: Int }
+// The shift with the most overlap so far. There's none until one beats the overlap that was given.
+data Leader { room: Room, shift: Shift?, overlap: Int }
 
-fn Best.consider(edit self, bundles: [Bundle], point: (Int, Int)) {
+fn Leader.challenge(edit self, bundles: [Bundle], point: (Int, Int)) {
   shift = @room.nearest(Shift { right: point.0, up: point.1 })
   overlap = bundles.sum(bundle => bundle.overlap(shift))
-  if overlap > @overlap { self = Best { ..self, shift, overlap } }
+  if overlap > @overlap { self = Leader { ..self, shift, overlap } }
 }
 
 fn length_along(axis: Axis, ink: Ink) -> Int {
   ink.runs.sum(run => if run.axis == axis { run.steps() } else { 0 })
 }
 
-// The search is cut short if it leaves out a crossing that might have been better.
-pub data Found { shift: Shift? = none, is_cut_short: Bool = false }
+// A search is cut short if it leaves out a shift that might have been better.
+pub type Search = complete | cut_short
+
+pub data Found { shift: Shift? = none, search: Search = :complete }
 
 // Finds no shift unless one overlaps more than `to_beat` steps. The work grows with the number of
 // pairs of runs, and with the crossings that are tried.
@@ -125,29 +128,30 @@ pub fn best_shift(
   if at_most <= to_beat { return Found {} }
 
   bundles = Axis.all.map(axis => Bundle.of(axis, wanted, drawn, room))
-  var best = Best { room, shift: none, overlap: to_beat }, crossings = 0, is_cut_short = false
+  var leader = Leader { room, shift: none, overlap: to_beat }
+  var crossings = 0, search = Search.complete
   for first, Bundle { axis, tracks, .. } in bundles {
     for offset, track in tracks {
-      best.consider(bundles, axis.point(offset, track.peak.at))
+      leader.challenge(bundles, axis.point(offset, track.peak.at))
 
       // A crossing is reached from its first two axes, so only later ones can add to its overlap.
       for second in first + 1..bundles.size {
         from_later = bundles[second + 1..].sum(later => later.highest)
         for other_offset, other in bundles[second].tracks {
-          needed = best.overlap - other.peak.overlap - from_later
+          needed = leader.overlap - other.peak.overlap - from_later
           if track.peak.overlap <= needed { break }
           if crossings == crossings_to_try {
-            is_cut_short = true
+            search = :cut_short
             break
           }
 
           crossings += 1
           at = crossing(axis, offset, bundles[second].axis, other_offset)
-          if track.overlap_at(at) > needed { best.consider(bundles, axis.point(offset, at)) }
+          if track.overlap_at(at) > needed { leader.challenge(bundles, axis.point(offset, at)) }
         }
       }
     }
   }
 
-  Found { shift: best.shift, is_cut_short }
+  Found { shift: leader.shift, search }
 }

@@ -81,12 +81,13 @@ test "however few crossings are tried, the best shift is found or the search say
   (wanted, drawn) = (Ink.of(strokes_of(a)), Ink.of(strokes_of(b)))
   found = best_shift(wanted, drawn, ample_room(), 0, crossings_to_try)
   most = most_shared(steps_of(strokes_of(a)), steps_of(strokes_of(b)))
-  expect found.is_cut_short or shared_steps(wanted, found.shift else Shift {}, drawn) == most
+  expect found.search is :cut_short
+    or shared_steps(wanted, found.shift else Shift {}, drawn) == most
 }
 
 test "a search that needs just the crossings that it's allowed isn't cut short" {
   wanted = Ink.of([stroke(0, 0, 1, 0), stroke(5, 5, 5, 6)])
   drawn = Ink.of([stroke(0, 0, 1, 0), stroke(9, 9, 9, 10)])
-  expect not best_shift(wanted, drawn, ample_room(), 0, crossings_to_try: 1).is_cut_short
-  expect best_shift(wanted, drawn, ample_room(), 0, crossings_to_try: 0).is_cut_short
+  expect best_shift(wanted, drawn, ample_room(), 0, crossings_to_try: 1).search is :complete
+  expect best_shift(wanted, drawn, ample_room(), 0, crossings_to_try: 0).search is :cut_short
 }

@@ -82,7 +82,7 @@ pub fn notes(outcome: Outcome) -> Text {
         }
       }
 
-      if marked.mark is :failed(difference) and difference.is_search_cut_short {
+      if marked.mark is :failed(difference) and difference.search is :cut_short {
         parts.push("a closer place may exist")
       }
 
