@@ -1,4 +1,6 @@
 // Reads the teacher's list of exercises, and traces each model answer.
+part proofs/exercises
+
 import json { Json }
 import ./grid { Edge, Stroke, draws, max_coordinate }
 import ./marking
@@ -118,23 +120,5 @@ spec fn Exercise.fails_blank_pages(self) -> Bool {
         and marking.mark(@answer, @leeway, drawing, @page) returns given {
       given is :failed(_)
     }
-  }
-}
-
-proof fn ink_on_the_page_is_asked_for(exercise: Exercise) {
-  (answer, leeway, page) = (exercise.answer, exercise.leeway, exercise.page)
-
-  require not page.hides_ink(answer) or page.shows_ink(answer)
-
-  claim exercise.fails_blank_pages()
-
-  prove every drawing: List<Stroke> {
-    if (any edge: Edge { page.shows(answer, edge) })
-        and (every edge: Edge { not page.shows(drawing, edge) })
-        and marking.mark(answer, leeway, drawing, page) returns given {
-      given is :failed(_)
-    }
-  } by {
-    marking.blank_page_fails(answer, leeway, drawing, page)
   }
 }

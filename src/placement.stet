@@ -1,4 +1,6 @@
 // Where a model answer may be laid on the grid.
+part proofs/placement
+
 import ./grid { Edge, Point, Room, Shift, Spot, Stroke, draws }
 import ./ink { Ink, covers }
 import ./pages { Page }
@@ -18,60 +20,6 @@ pub data Placement { turn: Turn = :unturned, shift: Shift = Shift {} }
 pub data Leeway { may_shift: Bool = false, turns: List<Turn> = [] }
 
 pub fn Leeway.permits_turn(self, turn: Turn) -> Bool { turn is :unturned or @turns.has(turn) }
-
-pub spec fn Leeway.permits(self, placement: Placement) -> Bool {
-  (placement.turn is :unturned or @turns.has(placement.turn))
-    and (@may_shift or (placement.shift.right == 0 and placement.shift.up == 0))
-}
-
-// Where a point ends up. This is for claims, so it's written apart from the code below.
-spec fn Placement.spot(self, point: Point) -> Spot {
-  (cos, sin) = match @turn.degrees {
-    0 => (1, 0)
-    90 => (0, 1)
-    180 => (-1, 0)
-    else => (0, -1)
-  }
-
-  Spot {
-    x: point.x * cos - point.y * sin + @shift.right,
-    y: point.x * sin + point.y * cos + @shift.up,
-  }
-}
-
-// Whether the answer goes along this edge, once it's placed.
-pub spec fn Placement.draws(self, answer: [Stroke], edge: Edge) -> Bool {
-  any stroke in answer { edge.lies_between(@spot(stroke.from), @spot(stroke.to)) }
-}
-
-pub proof fn leaves_ink(answer: [Stroke], place: Placement) {
-  require any edge: Edge { draws(answer, edge) }
-  claim any edge: Edge { place.draws(answer, edge) }
-
-  prove every stroke in answer {
-    (from, to) = (place.spot(stroke.from), place.spot(stroke.to))
-    if stroke.from != stroke.to { place.draws(answer, grid.first_edge(from, to)) }
-  }
-}
-
-// The edge of the answer that ends up on this one.
-pub spec fn Placement.source(self, edge: Edge) -> Edge {
-  grid.first_edge(@source_spot(edge.spot(edge.at)), @source_spot(edge.spot(edge.at + 1)))
-}
-
-spec fn Placement.source_spot(self, spot: Spot) -> Spot {
-  (x, y) = (spot.x - @shift.right, spot.y - @shift.up)
-  match @turn {
-    :unturned => Spot { x, y }
-    :quarter => Spot { x: y, y: -x }
-    :half => Spot { x: -x, y: -y }
-    :three_quarters => Spot { x: -y, y: x }
-  }
-}
-
-pub proof fn draws_its_source(answer: [Stroke], place: Placement, edge: Edge) {
-  claim place.draws(answer, edge) == draws(answer, place.source(edge))
-}
 
 fn Turn.point(self, point: Point) -> Point {
   match self {
@@ -102,12 +50,6 @@ pub fn Turn.ink(self, answer: [Stroke]) -> Ink {
   Ink.of(turned)
 }
 
-pub spec fn Placement.is_on_page(self, answer: [Stroke], page: Page) -> Bool {
-  every stroke in answer {
-    page.has_spot(@spot(stroke.from)) and page.has_spot(@spot(stroke.to))
-  }
-}
-
 // Returns the shifts that keep the turned answer on the page.
 pub fn Turn.room(self, answer: [Stroke], page: Page) -> Room {
   proved require Placement {}.is_on_page(answer, page)
@@ -134,11 +76,6 @@ pub fn Placement.ink(self, answer: [Stroke]) -> Ink {
   claim every edge: Edge { covers(result.runs, edge) == @draws(answer, edge) }
 
   @turn.ink(answer).shifted(@shift)
-}
-
-// Whether the placed answer and the ink are the same drawing.
-pub spec fn Placement.fits(self, answer: [Stroke], drawn: Ink) -> Bool {
-  every edge: Edge { @draws(answer, edge) == covers(drawn.runs, edge) }
 }
 
 // Finds a permitted placement in which the answer is exactly what was drawn, by the least turn.
@@ -184,4 +121,43 @@ fn exact_shift(answer: [Stroke], turn: Turn, may_shift: Bool, drawn: Ink) -> Shi
   }
 
   if turned == drawn { Shift {} } else { none }
+}
+
+// The rest says what a placement means, for claims. It's written apart from the code above, so that
+// one slip can't change both.
+
+pub spec fn Leeway.permits(self, placement: Placement) -> Bool {
+  (placement.turn is :unturned or @turns.has(placement.turn))
+    and (@may_shift or (placement.shift.right == 0 and placement.shift.up == 0))
+}
+
+// Where a point ends up.
+spec fn Placement.spot(self, point: Point) -> Spot {
+  (cos, sin) = match @turn.degrees {
+    0 => (1, 0)
+    90 => (0, 1)
+    180 => (-1, 0)
+    else => (0, -1)
+  }
+
+  Spot {
+    x: point.x * cos - point.y * sin + @shift.right,
+    y: point.x * sin + point.y * cos + @shift.up,
+  }
+}
+
+// Whether the answer goes along this edge, once it's placed.
+pub spec fn Placement.draws(self, answer: [Stroke], edge: Edge) -> Bool {
+  any stroke in answer { edge.lies_between(@spot(stroke.from), @spot(stroke.to)) }
+}
+
+pub spec fn Placement.is_on_page(self, answer: [Stroke], page: Page) -> Bool {
+  every stroke in answer {
+    page.has_spot(@spot(stroke.from)) and page.has_spot(@spot(stroke.to))
+  }
+}
+
+// Whether the placed answer and the ink are the same drawing.
+pub spec fn Placement.fits(self, answer: [Stroke], drawn: Ink) -> Bool {
+  every edge: Edge { @draws(answer, edge) == covers(drawn.runs, edge) }
 }
