@@ -1,3 +1,4 @@
+// Steps toward the claims about the exercises. They promise a child nothing by themselves.
 part of exercises
 
 proof fn ink_on_the_page_is_asked_for(exercise: Exercise) {

@@ -1,3 +1,4 @@
+// Steps toward the claims about ink. They promise a child nothing by themselves.
 part of ink
 
 pub proof fn same_edges_make_same_ink(a: Ink, b: Ink) {

@@ -1,3 +1,4 @@
+// Steps toward the claims about a placed answer. They promise a child nothing by themselves.
 part of placement
 
 pub proof fn leaves_ink(answer: [Stroke], place: Placement) {
