@@ -16,8 +16,8 @@ None.
    Adding the missing ones and rubbing out the extra ones gives a drawing that passes.
 6. My failing drawing is compared at the closest place, or its Notes say that a closer one may
    exist.
-7. No saved work silently drops out of the comparison or costs me credit, even if it's rewritten
-   while it's being marked. (README.md gives the limit, for a rewrite that can't be noticed.)
+7. No saved work silently drops out of the comparison, and rewriting it during a run never silently
+   costs me credit. (README.md gives the limit, for a rewrite that can't be noticed.)
 8. One child's broken program doesn't stop the others from being marked.
 9. I have credit exactly when one of my own attempts at that exercise passes, whatever order the
    work was saved in.
@@ -34,7 +34,7 @@ None.
   segment.
 - A blank model answer is allowed, and only a blank page matches it.
 - The closest place is the permitted one that leaves the fewest steps missing, among those that are
-  wholly on the page. Whether a drawing passes or fails, a tie goes to the smallest left turn.
+  wholly on the page. A tie goes to the smallest left turn.
 - Every shift is searched for up to 100 straight lines in each of the answer and the drawing, and
   for up to 1,000 each if neither is over 300 squares across. (What counts is the two numbers
   multiplied.) Beyond that, a closer place or a smaller turn may be overlooked. If the search was
